@@ -1,0 +1,38 @@
+// The logistic function in plain arithmetic, with no call, table or branch, so that a loop over
+// lanes can hold it.
+
+// Beyond this the curve is flat to within 1e-130. Stopping here keeps the exponential in range, and
+// keeps its square clear of the subnormal numbers, which are very slow.
+const farthest = 300.0
+
+const ln_2 = 0.6931471805599453
+const log2_e = 1.4426950408889634
+
+// Adding 1.5 * 2^52 rounds a number to an integer, and leaves that in the sum's low bits. The 1023
+// is the bias of a float's exponent.
+const rounder = 6755399441055744.0 + 1023.0
+
+// Where a day falls on the standard curve, which is half grown at 0. A NaN stays a NaN.
+pub inline fn position(day: F64, rate: F64, midpoint: F64) -> F64 {
+  x = rate * (day - midpoint)
+  raised = if x < -farthest { -farthest } else { x }
+  if raised > farthest { farthest } else { raised }
+}
+
+// The share of its final height that a seedling has at a `position`, which is 1 / (1 + e^-x).
+pub inline fn share(x: F64) -> F64 {
+  // e^-x is 2^n * e^-rest, where n is an integer and rest is at most ln(2) / 2 in size.
+  rounded = x.mul_add(-log2_e, rounder)
+  power_of_two = F64.from_bits(rounded.bits() <<% 52)
+  rest = (rounded - rounder).mul_add(ln_2, x)
+
+  // e^-rest is falling / rising, by the Padé approximation of degree 6. A ratio suits us, because
+  // its division merges with the curve's own.
+  square = rest * rest
+  even = (square + 840.0).mul_add(square, 75600.0).mul_add(square, 665280.0)
+  odd = square.mul_add(42.0, 10080.0).mul_add(square, 332640.0)
+  rising = odd.mul_add(rest, even)
+  falling = (-odd).mul_add(rest, even)
+
+  rising / falling.mul_add(power_of_two, rising)
+}
