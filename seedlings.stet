@@ -3,6 +3,10 @@
 pub module
 
 import ./fitting/logistic
+import ./fitting/plain
+
+// Any units will do, and the results are in the same ones.
+pub data Measurement { day: F64, height: F64 }
 
 // The curve `final_height / (1 + exp(-rate * (day - midpoint)))`.
 pub data Curve {
@@ -13,4 +17,44 @@ pub data Curve {
 
 pub fn Curve.height_at(self, day: F64) -> F64 {
   @final_height * logistic.share(logistic.position(day, @rate, @midpoint))
+}
+
+// One standard error for each of a curve's parameters, in that parameter's units.
+pub data StandardErrors { final_height: F64, rate: F64, midpoint: F64 }
+
+// The best curve that a search found.
+pub data Attempt {
+  curve: Curve,
+  squared_error: F64,  // The sum of the squared distances from the curve to the heights.
+  steps: Int,          // How many steps were tried, whether or not they were accepted.
+}
+
+// What became of one seedling. Only a settled fit has error bars.
+pub type Fit =
+  | settled(Attempt, StandardErrors)
+  // The search ran out of steps, or got stuck short of a minimum.
+  | unsettled(Attempt)
+  // Very different curves fit just as well as this one, as when the heights never change.
+  | undetermined(Attempt)
+  // The search settled on a curve that falls, or that lies below zero.
+  | not_growing(Attempt)
+  // No height is above zero.
+  | never_emerged
+  // Error bars need at least four measurements, on at least three different days.
+  | too_little_data
+  // The measurement at this index holds a NaN or an infinity.
+  | not_finite(Int)
+
+// The best curve that was found, whether or not it can be trusted, or none if there was no search.
+pub fn Fit.attempt(self) -> Attempt? {
+  match self {
+    :settled(found, _) | :unsettled(found) | :undetermined(found) | :not_growing(found) => found
+    :never_emerged | :too_little_data | :not_finite(_) => none
+  }
+}
+
+// Fits a curve to each seedling's measurements by least squares, and returns the fits in the same
+// order. Seedlings needn't share their days, and the days needn't be sorted.
+pub fn fit(seedlings: [List<Measurement>], max_steps: Size = 100) -> List<Fit> {
+  plain.fit(seedlings, max_steps)
 }

@@ -5,3 +5,87 @@ test "a curve rises from nothing, through half its height, to all of it" {
   expect curve.height_at(24.0).is_near(58.48468629040039, 1e-12)
   expect curve.height_at(200.0) == 80.0
 }
+
+fn measured(days: [F64], heights: [F64]) -> List<Measurement> {
+  List.filled_by(days.size, i => Measurement { day: days[i], height: heights[i] })
+}
+
+fn daily(heights: [F64]) -> List<Measurement> {
+  measured(List.filled_by(heights.size, i => F64(i)), heights)
+}
+
+fn fit_alone(take measurements: List<Measurement>, max_steps: Size = 100) -> Fit {
+  fit([measurements], max_steps)[0]
+}
+
+fn is_close(found: F64, expected: F64, share: F64) -> Bool {
+  (found - expected).abs() <= share * expected.abs()
+}
+
+// Ratkowsky's pasture yields, which are Rat42 in NIST's reference data for nonlinear regression.
+const pasture = measured(
+  [9.0, 14.0, 21.0, 28.0, 42.0, 57.0, 63.0, 70.0, 79.0],
+  [8.93, 10.8, 18.59, 22.33, 39.35, 56.11, 61.73, 64.62, 67.08],
+)
+
+test "it finds NIST's certified values, in any units" {
+  (day, height) = each((1.0, 1.0), (86_400.0, 0.001), (1e-100, 1e100), (1e100, 1e-100))
+  scaled = pasture.map(m => Measurement { day: m.day * day, height: m.height * height })
+  :settled(found, errors) = fit_alone(scaled) else panic("it should settle")
+
+  // NIST writes the curve as b1 / (1 + exp(b2 - b3 * x)), so the midpoint is b2 / b3.
+  expect is_close(found.curve.final_height / height, 72.462237576, 1e-5)
+  expect is_close(found.curve.rate * day, 0.067359200066, 1e-5)
+  expect is_close(found.curve.midpoint / day, 2.6180768402 / 0.067359200066, 1e-5)
+  expect is_close(found.squared_error / height / height, 8.0565229338, 2e-8)
+  expect is_close(errors.final_height / height, 1.7340283401, 1e-4)
+  expect is_close(errors.rate * day, 0.0034465663377, 1e-4)
+}
+
+test "exact heights give back their curve" {
+  truth = Curve { final_height: 120.0, rate: each(0.1, 0.3, 1.0), midpoint: each(5.0, 20.5, 35.0) }
+  heights = List.filled_by(40, day => truth.height_at(F64(day)))
+  :settled(found, errors) = fit_alone(daily(heights)) else panic("it should settle")
+
+  expect is_close(found.curve.final_height, truth.final_height, 1e-7)
+  expect is_close(found.curve.rate, truth.rate, 1e-7)
+  expect is_close(found.curve.midpoint, truth.midpoint, 1e-7)
+  expect errors.final_height < 1e-6
+}
+
+test "days may be out of order, or be timestamps" {
+  epoch = 1_800_000_000.0
+  stamped = pasture.reversed().map(m => Measurement { ..m, day: epoch + m.day * 86_400.0 })
+  :settled(found, _) = fit_alone(stamped) else panic("it should settle")
+  expect is_close((found.curve.midpoint - epoch) / 86_400.0, 2.6180768402 / 0.067359200066, 1e-5)
+}
+
+test "error bars need four measurements on three days" {
+  expect fit_alone(copy pasture[..each(0..4)]) == :too_little_data
+  expect fit_alone(measured([5.0; 5], [1.0, 2.0, 3.0, 4.0, 5.0])) == :too_little_data
+  expect fit_alone(measured([1.0, 9.0, 1.0, 9.0], [1.0, 8.0, 2.0, 9.0])) == :too_little_data
+  expect fit_alone(measured([1.0, 9.0, 1.0, 5.0], [1.0, 9.0, 2.0, 5.0])) is :settled(_, _)
+}
+
+test "a measurement that isn't a number is named" {
+  bad = each(F64.nan(), F64.infinity(), -F64.infinity())
+  var spoiled = copy pasture
+  if each(true, false) { spoiled[6].day = bad } else { spoiled[6].height = bad }
+  spoiled[8].height = bad
+  expect fit_alone(spoiled) == :not_finite(6)
+}
+
+test "a search that's cut short is unsettled" {
+  limit = each(0..3)
+  expect fit_alone(pasture, limit) is :unsettled(found) and found.steps == limit
+}
+
+test "heights that show no S-shaped growth get no error bars" {
+  expect fit_alone(daily([0.0, 0.0, -0.1, 0.0, 0.0])) == :never_emerged
+  expect fit_alone(daily([5.0; 12])) is :undetermined(_)
+  expect fit_alone(daily([0.0, 0.0, 0.0, 7.0, 7.0, 7.0])) is :undetermined(_)
+  expect fit_alone(daily(List.filled_by(12, day => (0.3 * F64(day)).exp()))) is :unsettled(_)
+  expect fit_alone(daily([9.9, 9.5, 8.9, 7.2, 5.0, 2.8, 1.1, 0.5])) is :not_growing(_)
+}
+
+expect fit([]) == []

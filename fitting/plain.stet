@@ -1,0 +1,213 @@
+// The plain version, which fits one seedling at a time and defines what every result must be.
+//
+// It deliberately shares no code or constant with the fast version, so that one slip can't change
+// both. To change the arithmetic, change it here first.
+
+import ../seedlings { Attempt, Curve, Fit, Measurement, StandardErrors }
+
+type Vector = [F64; 3]
+type Matrix = [Vector; 3]
+
+// The least-squares problem near a curve, as the equations `normal * step = gradient`. A step's
+// parts are all heights (see `moved`), so the matrix doesn't depend on the caller's units.
+type Problem { squared_error: F64, normal: Matrix, gradient: Vector }
+
+// A matrix as L * D * L', which is Cholesky's factorization without its square roots.
+type Factors { lower: Matrix, inverse_pivots: Vector }
+
+const zeros: Vector = [0.0; 3]
+
+pub fn fit(seedlings: [List<Measurement>], max_steps: Size) -> List<Fit> {
+  seedlings.map(measurements => fit_one(measurements, max_steps))
+}
+
+fn fit_one(measurements: [Measurement], max_steps: Size) -> Fit {
+  if measurements.find_where(m => not (m.day.is_finite() and m.height.is_finite())) is some(index) {
+    return :not_finite(index)
+  }
+
+  if measurements.size < 4 or not has_three_days(measurements) { return :too_little_data }
+  if measurements.all(m => m.height <= 0.0) { return :never_emerged }
+
+  var curve = first_guess(measurements), trial = curve, damping = 0.01, steps: Size = 0
+  var problem = Problem { squared_error: F64.infinity(), normal: [zeros; 3], gradient: zeros }
+  loop {
+    tried = problem_at(trial, measurements)
+    if is_finite(trial) and tried.squared_error < problem.squared_error {
+      (curve, problem) = (trial, tried)
+      damping = max(damping * 0.1, 1e-9)
+    } else {
+      damping *= 10.0
+    }
+
+    is_settled = is_minimum(curve, problem)
+    if is_settled or damping > 1e9 or steps == max_steps {
+      attempt = Attempt { curve, squared_error: problem.squared_error, steps }
+      return verdict(attempt, problem, is_settled, measurements.size)
+    }
+
+    trial = moved(curve, solve(factor(problem.normal, damping), problem.gradient))
+    steps += 1
+  }
+}
+
+fn has_three_days(measurements: [Measurement]) -> Bool {
+  first = measurements.first() else return false
+  second = measurements.first_where(m => m.day != first.day) else return false
+  measurements.any(m => m.day != first.day and m.day != second.day)
+}
+
+fn is_finite(curve: Curve) -> Bool {
+  curve.final_height.is_finite() and curve.rate.is_finite() and curve.midpoint.is_finite()
+}
+
+fn first_guess(measurements: [Measurement]) -> Curve {
+  var first = F64.infinity(), last = -F64.infinity(), peak = 0.0, total = 0.0, squares = 0.0
+  for m in measurements {
+    if m.day < first { first = m.day }
+    if m.day > last { last = m.day }
+    if m.height > peak { peak = m.height }
+    total += m.height
+    squares += m.height * m.height
+  }
+
+  count = F64(measurements.size)
+  grown = total / (count * peak)
+  growing = grown - squares / (count * peak * peak)
+  Curve {
+    final_height: peak,
+    rate: 1.0 / ((last - first) * growing.clamp(0.02, 0.25)),
+    midpoint: last - (last - first) * grown.clamp(0.0, 1.0),
+  }
+}
+
+// 1 / (1 + e^-x)
+inline fn logistic(x: F64) -> F64 {
+  rounder = 6755399441055744.0 + 1023.0
+  rounded = x.mul_add(-1.4426950408889634, rounder)
+  rest = (rounded - rounder).mul_add(0.6931471805599453, x)
+  square = rest * rest
+  even = (square + 840.0).mul_add(square, 75600.0).mul_add(square, 665280.0)
+  odd = square.mul_add(42.0, 10080.0).mul_add(square, 332640.0)
+  rising = odd.mul_add(rest, even)
+  falling = odd.mul_add(-rest, even)
+  rising / falling.mul_add(F64.from_bits(rounded.bits() <<% 52), rising)
+}
+
+fn problem_at(curve: Curve, measurements: [Measurement]) -> Problem {
+  var squared_error = 0.0, normal = [zeros; 3], gradient = zeros
+  for m in measurements {
+    x = (curve.rate * (m.day - curve.midpoint)).clamp(-300.0, 300.0)
+    share = logistic(x)
+    slope = share.mul_add(-share, share)
+    residual = share.mul_add(-curve.final_height, m.height)
+    derivatives = [share, slope * x, slope]
+
+    squared_error = residual.mul_add(residual, squared_error)
+    for i in 0..3 {
+      gradient[i] = derivatives[i].mul_add(residual, gradient[i])
+      for j in 0..=i {
+        normal[i][j] = derivatives[i].mul_add(derivatives[j], normal[i][j])
+      }
+    }
+  }
+
+  Problem { squared_error, normal, gradient }
+}
+
+fn moved(curve: Curve, step: Vector) -> Curve {
+  Curve {
+    final_height: curve.final_height + step[0],
+    rate: curve.rate + curve.rate * (step[1] / curve.final_height),
+    midpoint: curve.midpoint - step[2] / curve.final_height / curve.rate,
+  }
+}
+
+// Factors the matrix, with its diagonal multiplied by 1 + damping. It reads the lower half.
+fn factor(matrix: Matrix, damping: F64) -> Factors {
+  var lower = [zeros; 3], inverse_pivots = zeros
+  for i in 0..3 {
+    var row = matrix[i]
+    row[i] *= 1.0 + damping
+    for j in 0..=i {
+      for k in 0..j { row[j] -= row[k] * lower[j][k] }
+      if j < i { lower[i][j] = row[j] * inverse_pivots[j] }
+    }
+
+    inverse_pivots[i] = 1.0 / row[i]
+  }
+
+  Factors { lower, inverse_pivots }
+}
+
+fn is_positive_definite(factors: Factors) -> Bool {
+  factors.inverse_pivots.all(inverse => 0.0 < inverse < F64.infinity())
+}
+
+// Solves L * result = right.
+fn forward(factors: Factors, right: Vector) -> Vector {
+  var solved = right
+  for i in 0..3 {
+    for k in 0..i { solved[i] -= factors.lower[i][k] * solved[k] }
+  }
+
+  solved
+}
+
+fn solve(factors: Factors, right: Vector) -> Vector {
+  var solved = forward(factors, right)
+  for i in reverse 0..3 {
+    solved[i] *= factors.inverse_pivots[i]
+    for k in i + 1..3 { solved[i] -= factors.lower[k][i] * solved[k] }
+  }
+
+  solved
+}
+
+// v' * inverse(matrix) * v
+fn inverse_form(factors: Factors, v: Vector) -> F64 {
+  var total = 0.0
+  for i, part in forward(factors, v) { total += part * part * factors.inverse_pivots[i] }
+  total
+}
+
+// Whether even an undamped step would gain next to nothing.
+fn is_minimum(curve: Curve, problem: Problem) -> Bool {
+  factors = factor(problem.normal, 0.0)
+  resolution = 1e-9 * curve.final_height
+  negligible = 1e-8 * problem.squared_error + resolution * resolution
+  is_positive_definite(factors) and inverse_form(factors, problem.gradient) < negligible
+}
+
+fn verdict(attempt: Attempt, problem: Problem, is_settled: Bool, count: Size) -> Fit {
+  factors = factor(problem.normal, 0.0)
+  spreads = [
+    inverse_form(factors, [1.0, 0.0, 0.0]),
+    inverse_form(factors, [0.0, 1.0, 0.0]),
+    inverse_form(factors, [0.0, 0.0, 1.0]),
+  ]
+
+  if not (is_positive_definite(factors) and spreads.all(spread => spread < 1e12)) {
+    return :undetermined(attempt)
+  }
+
+  if not is_settled { return :unsettled(attempt) }
+
+  curve = attempt.curve
+  if not (curve.final_height > 0.0 and curve.rate > 0.0) { return :not_growing(attempt) }
+
+  noise = (attempt.squared_error / F64(count - 3)).sqrt()
+  errors = StandardErrors {
+    final_height: noise * spreads[0].sqrt(),
+    rate: noise * spreads[1].sqrt() / curve.final_height * curve.rate,
+    midpoint: noise * spreads[2].sqrt() / curve.final_height / curve.rate,
+  }
+
+  if not (errors.final_height.is_finite()
+      and errors.rate.is_finite()
+      and errors.midpoint.is_finite()) {
+    return :undetermined(attempt)
+  }
+
+  :settled(attempt, errors)
+}
