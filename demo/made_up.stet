@@ -1,0 +1,46 @@
+// Made-up seedlings, for the demo, the benchmark and the tests.
+
+import random
+import seedlings { Curve, Measurement }
+
+pub const days_in_season = 40
+
+// A curve that does most of its growing within the season.
+pub fn curve(edit rng: random.Rng) -> Curve {
+  Curve {
+    final_height: 60.0 + 140.0 * rng.float(),
+    rate: 0.18 + 0.3 * rng.float(),
+    midpoint: 12.0 + 14.0 * rng.float(),
+  }
+}
+
+// One measurement a day, at any time in the morning, with normal errors of the given size.
+pub fn measure(edit rng: random.Rng, truth: Curve, noise: F64) -> List<Measurement> {
+  List.filled_by(days_in_season, number => {
+    day = F64(number) + 0.25 * rng.float()
+    height = truth.final_height / (1.0 + (-truth.rate * (day - truth.midpoint)).exp())
+    Measurement { day, height: height + noise * rng.normal() }
+  })
+}
+
+// A season as a laboratory might record it, in which one seedling in twenty has a mishap.
+pub fn season(seed: Int, count: Size) -> List<List<Measurement>> {
+  var rng = random.new(seed)
+  List.filled_by(count, _ => {
+    truth = curve(edit rng)
+    var measurements = measure(edit rng, truth, 2.0)
+    if rng.chance(0.05) { spoil(edit rng, edit measurements) }
+    measurements
+  })
+}
+
+pub fn spoil(edit rng: random.Rng, edit measurements: List<Measurement>) {
+  match rng.below(6) {
+    0 => measurements.truncate(rng.below(measurements.size))  // It was dropped on the floor.
+    1 => measurements.retain(_ => rng.chance(0.5))  // It was often overlooked.
+    2 => for edit m in measurements { m.height = 0.0 }  // The seed was dead.
+    3 => for edit m in measurements { m.height = 3.0 + rng.normal() }  // It was stunted.
+    4 => for edit m in measurements { m.height = 200.0 - m.height }  // The ruler was upside down.
+    else => measurements[rng.below(measurements.size)].height = F64.nan()  // The camera failed.
+  }
+}

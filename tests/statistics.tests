@@ -1,0 +1,77 @@
+// Checks the fits against what least squares means, with the library's exponential and none of the
+// package's arithmetic.
+
+import random
+import seedlings { Curve, Measurement }
+import ../demo/made_up
+
+fn squared_error(curve: Curve, measurements: [Measurement]) -> F64 {
+  var total = 0.0
+  for m in measurements {
+    height = curve.final_height / (1.0 + (-curve.rate * (m.day - curve.midpoint)).exp())
+    total += (m.height - height).powi(2)
+  }
+
+  total
+}
+
+test "the truth is within one standard error about two times in three" {
+  var rng = random.new(1)
+  truths = List.filled_by(2000, _ => made_up.curve(edit rng))
+  fits = seedlings.fit(truths.map(truth => made_up.measure(edit rng, truth, 2.0)))
+
+  var covered = [0; 3]
+  for i, truth in truths {
+    :settled(found, errors) = fits[i] else panic("every healthy seedling should settle")
+    covered[0] += Int(found.curve.final_height.is_near(truth.final_height, errors.final_height))
+    covered[1] += Int(found.curve.rate.is_near(truth.rate, errors.rate))
+    covered[2] += Int(found.curve.midpoint.is_near(truth.midpoint, errors.midpoint))
+  }
+
+  // Student's t with 37 degrees of freedom gives 1,352 of 2,000, with a deviation of 21.
+  for count in covered { expect 1290 <= count <= 1415 }
+}
+
+test "no nearby curve beats a settled one, and nor does the truth" (seed: u32) {
+  var rng = random.new(seed)
+  truth = made_up.curve(edit rng)
+  measurements = made_up.measure(edit rng, truth, 2.0)
+  :settled(found, errors) = seedlings.fit([measurements])[0] else panic("it should settle")
+
+  best = squared_error(found.curve, measurements)
+  expect found.squared_error.is_near(best, 1e-10 * best)
+  expect best <= squared_error(truth, measurements)
+  for nudge in [-0.01, 0.01] {
+    curve = found.curve
+    neighbors = [
+      Curve { ..curve, final_height: curve.final_height + nudge * errors.final_height },
+      Curve { ..curve, rate: curve.rate + nudge * errors.rate },
+      Curve { ..curve, midpoint: curve.midpoint + nudge * errors.midpoint },
+    ]
+
+    expect neighbors.all(neighbor => best < squared_error(neighbor, measurements))
+  }
+}
+
+test "allowing one more step never gives a worse fit" {
+  var rng = random.new(2), season = made_up.season(2, 48)
+  for edit measurements in season[..36] { made_up.spoil(edit rng, edit measurements) }
+
+  var before = seedlings.fit(season, 0), rejected = 0
+  for max_steps in 1..=30 {
+    after = seedlings.fit(season, max_steps)
+    for i, measurements in season {
+      earlier = before[i].attempt() else continue
+      later = after[i].attempt() else panic("a longer search should start too")
+      expect later.squared_error <= earlier.squared_error
+      expect squared_error(later.curve, measurements)
+        <= squared_error(earlier.curve, measurements) * (1.0 + 1e-10)
+
+      rejected += Int(later.steps > earlier.steps and later.curve == earlier.curve)
+    }
+
+    before = after
+  }
+
+  expect rejected > 20  // Otherwise no bad step was ever proposed, and this shows nothing.
+}
