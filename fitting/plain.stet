@@ -21,21 +21,22 @@ pub fn fit(seedlings: [List<Measurement>], max_steps: Size) -> List<Fit> {
   seedlings.map(measurements => fit_one(measurements, max_steps))
 }
 
-fn fit_one(measurements: [Measurement], max_steps: Size) -> Fit {
-  if measurements.find_where(m => not (m.day.is_finite() and m.height.is_finite())) is some(index) {
+fn fit_one(given: [Measurement], max_steps: Size) -> Fit {
+  if given.find_where(m => not (m.day.is_finite() and m.height.is_finite())) is some(index) {
     return :not_finite(index)
   }
 
+  measurements = given.sorted_by(m => m.day)
   if measurements.size < 4 or not has_three_days(measurements) { return :too_little_data }
   if measurements.all(m => m.height <= 0.0) { return :never_emerged }
 
-  var curve = first_guess(measurements), trial = curve, damping = 0.01, steps: Size = 0
+  var curve = first_guess(measurements), trial = curve, damping = 0.001, steps: Size = 0
   var problem = Problem { squared_error: F64.infinity(), normal: [zeros; 3], gradient: zeros }
   loop {
     tried = problem_at(trial, measurements)
     if is_finite(trial) and tried.squared_error < problem.squared_error {
       (curve, problem) = (trial, tried)
-      damping = max(damping * 0.1, 1e-9)
+      damping = max(damping * 0.3, 1e-9)
     } else {
       damping *= 10.0
     }
@@ -61,23 +62,36 @@ fn is_finite(curve: Curve) -> Bool {
   curve.final_height.is_finite() and curve.rate.is_finite() and curve.midpoint.is_finite()
 }
 
+// The measurements have to be in order of day.
 fn first_guess(measurements: [Measurement]) -> Curve {
-  var first = F64.infinity(), last = -F64.infinity(), peak = 0.0, total = 0.0, squares = 0.0
-  for m in measurements {
-    if m.day < first { first = m.day }
-    if m.day > last { last = m.day }
+  var peak = 0.0, total = 0.0, squares = 0.0, moment = 0.0
+  for rank, m in measurements {
     if m.height > peak { peak = m.height }
     total += m.height
     squares += m.height * m.height
+    moment += m.height * F64(rank)
   }
 
-  count = F64(measurements.size)
-  grown = total / (count * peak)
-  growing = grown - squares / (count * peak * peak)
+  last = measurements.size - 1
+  grown = total / peak
+  width = (grown - squares / (peak * peak)).clamp(0.5, F64(measurements.size) / 4.0)
+  is_falling = moment < total * F64(last) / 2.0
+  middle = if is_falling { grown - 0.5 } else { F64(measurements.size) - 0.5 - grown }
+  early = (middle - width).to_int_clamped(0, last - 1)
+  late = (middle + width + 1.0).to_int_clamped(early + 1, last)
+  (from, to) = if measurements[early].day < measurements[late].day {
+    (early, late)
+  } else {
+    (0, last)
+  }
+
+  spacing = (measurements[to].day - measurements[from].day) / F64(to - from)
+  before = middle.to_int_clamped(0, last - 1)
+  gap = measurements[before + 1].day - measurements[before].day
   Curve {
     final_height: peak,
-    rate: 1.0 / ((last - first) * growing.clamp(0.02, 0.25)),
-    midpoint: last - (last - first) * grown.clamp(0.0, 1.0),
+    rate: (if is_falling { -1.0 } else { 1.0 }) / (width * spacing),
+    midpoint: measurements[before].day + gap * (middle - F64(before)).clamp(0.0, 1.0),
   }
 }
 

@@ -75,3 +75,26 @@ test "allowing one more step never gives a worse fit" {
 
   expect rejected > 20  // Otherwise no bad step was ever proposed, and this shows nothing.
 }
+
+test "healthy seedlings settle near the truth on uneven schedules" {
+  daily = List.filled_by(40, i => F64(i))
+  days = each(
+    daily + [365.0],   // It's measured once more at harvest.
+    [-100.0] + daily,  // It's recorded when it's sown.
+    List.filled_by(30, i => F64(i) / 100.0) + List.filled_by(10, i => F64(4 * i + 4)),
+    // Four people measure it, and list theirs in turn.
+    List.filled_by(40, i => F64(i % 10 * 4 + 2)),
+  )
+
+  var rng = random.new(3)
+  truths = List.filled_by(100, _ => made_up.curve(edit rng))
+  fits = seedlings.fit(truths.map(truth => {
+    days.map(day => Measurement { day, height: truth.height_at(day) + 2.0 * rng.normal() })
+  }))
+
+  for i, truth in truths {
+    :settled(found, errors) = fits[i] else panic("every healthy seedling should settle")
+    expect found.curve.final_height.is_near(truth.final_height, 5.0 * errors.final_height)
+    expect found.curve.rate.is_near(truth.rate, 5.0 * errors.rate)
+  }
+}
