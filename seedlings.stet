@@ -2,6 +2,7 @@
 
 pub module
 
+import ./fitting/lanes
 import ./fitting/logistic
 import ./fitting/plain
 
@@ -56,5 +57,9 @@ pub fn Fit.attempt(self) -> Attempt? {
 // Fits a curve to each seedling's measurements by least squares, and returns the fits in the same
 // order. Seedlings needn't share their days, and the days needn't be sorted.
 pub fn fit(seedlings: [List<Measurement>], max_steps: Size = 100) -> List<Fit> {
-  plain.fit(seedlings, max_steps)
+  tested claim same as plain.fit
+
+  var fits = List.filled(seedlings.size, Fit.too_little_data)  // Each of these is overwritten.
+  lanes.fit(seedlings, max_steps, edit fits)
+  fits
 }
