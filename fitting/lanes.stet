@@ -83,12 +83,7 @@ fn Lanes.load(edit self, lane: Lane, owner: Size, measurements: [Measurement]) {
 
 // Tries every lane's trial, and then writes the fits of those that have finished.
 fn Lanes.step(edit self, max_steps: Size, edit fits: [Fit]) {
-  var longest: Size = 0
-  for count in @counts { longest = max(longest, count) }
-
-  tried = evaluate(@searches.trial, @counts, edit @slots[..longest])
-  stopped = advance(edit @searches, tried)
-
+  stopped = advance(edit @searches, @counts, edit @slots)
   for lane in 0..width {
     if @counts[lane] == 0 { continue }
     if stopped[lane] != 0 or @steps[lane] == max_steps {
@@ -100,32 +95,14 @@ fn Lanes.step(edit self, max_steps: Size, edit fits: [Fit]) {
   }
 }
 
-// Adds up each lane's equations at its curve.
-simd fn evaluate(curves: Curves, counts: [Size; width], edit slots: [Slot]) -> Equations<Row> {
-  // Two loops are faster than one, since each then has registers for most of what it needs.
-  for edit slot in slots {
-    for lane in 0..width {
-      x = logistic.position(slot.day[lane], curves.rate[lane], curves.midpoint[lane])
-      slot.x[lane] = x
-      slot.share[lane] = logistic.share(x)
-    }
-  }
-
-  var sums = equations.empty(zeros, zeros)
-  for i, slot in slots {
-    for lane in 0..width {
-      residual = (-curves.final_height[lane]).mul_add(slot.share[lane], slot.height[lane])
-      before = sums_in(sums, lane)
-      after = equations.add(before, slot.x[lane], slot.share[lane], residual)
-      set_sums(edit sums, lane, if i < counts[lane] { after } else { before })
-    }
-  }
-
-  sums
-}
-
 // Advances each lane's search, and returns 1 for each that has settled or is stuck.
-simd fn advance(edit searches: Searches, tried: Equations<Row>) -> [u64; width] {
+simd fn advance(
+  edit searches: Searches,
+  counts: [Size; width],
+  edit slots: [Slot],
+) -> [u64; width] {
+  tried = evaluate(searches.trial, counts, edit slots)
+
   var stopped = [u64(0); width]
   for lane in 0..width {
     next = searches.get(lane).advance(sums_in(tried, lane))
@@ -134,6 +111,50 @@ simd fn advance(edit searches: Searches, tried: Equations<Row>) -> [u64; width] 
   }
 
   stopped
+}
+
+// Adds up each busy lane's equations at its curve. An idle lane's sums mean nothing.
+inline fn evaluate(curves: Curves, counts: [Size; width], edit slots: [Slot]) -> Equations<Row> {
+  var longest: Size = 0
+  for count in counts { longest = max(longest, count) }
+
+  var shortest = longest
+  for count in counts {
+    if count > 0 { shortest = min(shortest, count) }
+  }
+
+  // This is faster as a loop of its own, where the divisions overlap and fewer registers spill.
+  for edit slot in slots[..longest] {
+    for lane in 0..width {
+      x = logistic.position(slot.day[lane], curves.rate[lane], curves.midpoint[lane])
+      slot.x[lane] = x
+      slot.share[lane] = logistic.share(x)
+    }
+  }
+
+  var sums = equations.empty(zeros, zeros)
+  for slot in slots[..shortest] {
+    for lane in 0..width {
+      set_sums(edit sums, lane, added(sums_in(sums, lane), curves, slot, lane))
+    }
+  }
+
+  // A lane whose measurements have run out keeps its sums. That's slow without AVX-512's masks, so
+  // the loop above does without it for as long as it can.
+  for i in shortest..longest {
+    for lane in 0..width {
+      before = sums_in(sums, lane)
+      after = added(before, curves, slots[i], lane)
+      set_sums(edit sums, lane, if i < counts[lane] { after } else { before })
+    }
+  }
+
+  sums
+}
+
+inline fn added(sums: Equations<F64>, curves: Curves, slot: Slot, lane: Lane) -> Equations<F64> {
+  residual = (-curves.final_height[lane]).mul_add(slot.share[lane], slot.height[lane])
+  equations.add(sums, slot.x[lane], slot.share[lane], residual)
 }
 
 // The rest moves one lane's numbers out of rows and back. In a loop over the lanes it costs

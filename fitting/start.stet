@@ -18,8 +18,8 @@ pub fn refusal(measurements: [Measurement]) -> Fit? {
   claim (result is none)
     == (are_numbers and are_enough and any m in measurements { m.height > 0.0 })
 
-  if measurements.find_where(m => not (m.day.is_finite() & m.height.is_finite())) is some(index) {
-    return :not_finite(index)
+  if count_not_finite(measurements) > 0 {
+    return :not_finite(measurements.find_where(m => not is_finite(m)) else panic("one was counted"))
   }
 
   if measurements.size < 4 { return :too_little_data }
@@ -30,8 +30,20 @@ pub fn refusal(measurements: [Measurement]) -> Fit? {
   if measurements.any(m => m.height > 0.0) { none } else { :never_emerged }
 }
 
-pub fn is_in_order(measurements: [Measurement]) -> Bool {
-  every i in 1..measurements.size { measurements[i - 1].day <= measurements[i].day }
+inline fn is_finite(m: Measurement) -> Bool { m.day.is_finite() & m.height.is_finite() }
+
+// This and `is_in_order` count, where they could stop early, so that their loops are vectorized.
+simd fn count_not_finite(measurements: [Measurement]) -> Int {
+  var count = 0
+  for m in measurements { count += Int(not is_finite(m)) }
+  count
+}
+
+// The days have to be numbers.
+pub simd fn is_in_order(measurements: [Measurement]) -> Bool {
+  var drops = 0
+  for i in 1..measurements.size { drops += Int(measurements[i].day < measurements[i - 1].day) }
+  drops == 0
 }
 
 // Measurements of the same day keep their order, as they do in a list that needs no sorting.
