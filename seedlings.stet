@@ -54,12 +54,19 @@ pub fn Fit.attempt(self) -> Attempt? {
   }
 }
 
+// Most lanes idle while a job's last few seedlings finish, so a job has to be long enough to hide
+// that.
+const seedlings_per_job = 1024
+
 // Fits a curve to each seedling's measurements by least squares, and returns the fits in the same
 // order. Seedlings needn't share their days, and the days needn't be sorted.
 pub fn fit(seedlings: [List<Measurement>], max_steps: Size = 100) -> List<Fit> {
   tested claim same as plain.fit
 
   var fits = List.filled(seedlings.size, Fit.too_little_data)  // Each of these is overwritten.
-  lanes.fit(seedlings, max_steps, edit fits)
+  fits.parallel_chunks(seedlings_per_job, (first, edit chunk) => {
+    lanes.fit(seedlings[first..first + chunk.size], max_steps, edit chunk)
+  })
+
   fits
 }
