@@ -44,3 +44,34 @@ pub fn spoil(edit rng: random.Rng, edit measurements: List<Measurement>) {
     else => measurements[rng.below(measurements.size)].height = F64.nan()  // The camera failed.
   }
 }
+
+const odd_numbers = [
+  0.0,
+  -0.0,
+  1.0,
+  -1.0,
+  5e-324,
+  1e-160,
+  1e155,
+  1e300,
+  F64.max_value(),
+  F64.min_value(),
+]
+
+// A seedling of any length, which may be healthy, spoiled, shuffled or absurd.
+pub fn any_seedling(edit rng: random.Rng) -> List<Measurement> {
+  truth = curve(edit rng)
+  var measurements = measure(edit rng, truth, [0.0, 2.0, 30.0][rng.below(3)])
+  if rng.chance(0.3) { spoil(edit rng, edit measurements) }
+  if rng.chance(0.2) { measurements.append(measure(edit rng, truth, 2.0)) }
+  if rng.chance(0.3) { rng.shuffle(edit measurements) }
+  if rng.chance(0.3) { measurements.truncate(rng.below(12)) }
+
+  oddness = [0.0, 0.0, 0.05, 1.0][rng.below(4)]
+  for edit m in measurements {
+    if rng.chance(oddness) { m.day = odd_numbers[rng.below(odd_numbers.size)] }
+    if rng.chance(oddness) { m.height = odd_numbers[rng.below(odd_numbers.size)] }
+  }
+
+  measurements
+}

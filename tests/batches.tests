@@ -9,46 +9,15 @@ import ../fitting/plain
 // itself.
 fn exactly(fits: [Fit]) -> List<Text> { fits.map(fit => "{fit}") }
 
-const odd_numbers = [
-  0.0,
-  -0.0,
-  1.0,
-  -1.0,
-  5e-324,
-  1e-160,
-  1e155,
-  1e300,
-  F64.max_value(),
-  F64.min_value(),
-]
-
-// A seedling of any length, which may be healthy, spoiled, shuffled or absurd.
-fn any_seedling(edit rng: random.Rng) -> List<Measurement> {
-  truth = made_up.curve(edit rng)
-  var measurements = made_up.measure(edit rng, truth, [0.0, 2.0, 30.0][rng.below(3)])
-  if rng.chance(0.3) { made_up.spoil(edit rng, edit measurements) }
-  if rng.chance(0.2) { measurements.append(made_up.measure(edit rng, truth, 2.0)) }
-  if rng.chance(0.3) { rng.shuffle(edit measurements) }
-  if rng.chance(0.3) { measurements.truncate(rng.below(12)) }
-
-  oddness = [0.0, 0.0, 0.05, 1.0][rng.below(4)]
-  for edit m in measurements {
-    if rng.chance(oddness) { m.day = odd_numbers[rng.below(odd_numbers.size)] }
-    if rng.chance(oddness) { m.height = odd_numbers[rng.below(odd_numbers.size)] }
-  }
-
-  measurements
-}
-
 test "any batch gets the plain version's fits" (seed: u32, count: u8, max_steps: u8) {
   var rng = random.new(seed)
-  batch = List.filled_by(count % 40, _ => any_seedling(edit rng))
+  batch = List.filled_by(count % 40, _ => made_up.any_seedling(edit rng))
   expect exactly(seedlings.fit(batch, max_steps)) == exactly(plain.fit(batch, max_steps))
 }
 
 test "a seedling's fit is the same alone as in any company" (seed: u32) {
   var rng = random.new(seed)
-  batch = List.filled_by(20, _ => any_seedling(edit rng))
+  batch = List.filled_by(20, _ => made_up.any_seedling(edit rng))
   alone = batch.map(measurements => seedlings.fit([measurements])[0])
 
   expect exactly(seedlings.fit(batch)) == exactly(alone)
