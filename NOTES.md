@@ -14,3 +14,22 @@
 5. A settled fit is a least-squares fit, and its error bars are honest: the truth is within one
    standard error about two times in three.
 6. I get one result for each seedling, in order, and one bad seedling can't crash or hang the batch.
+
+## Other rules that a user would notice
+- A search has settled when an undamped step would remove less than 1e-8 of the squared error, or
+  would move the curve by less than 1e-9 of its final height. That's a local minimum, from one guess.
+- `max_steps` counts rejected steps too. With 0, the curve is the starting guess.
+- A seedling gets the first mark that applies: not finite, too little data, never emerged,
+  undetermined, unsettled, not growing.
+- A fit is undetermined if noise of a millionth of its final height would give the final height or the
+  rate a standard error as large as itself, or the midpoint one of 1 / rate. It's judged where the
+  search stopped.
+- Heights that are only noise around a constant sometimes settle, with an error bar on the rate that
+  shows it to be meaningless.
+- Negative heights are fitted like any others, since noise can put a small seedling below zero.
+  Outliers aren't discarded.
+- Measurements are sorted by day first, so their order only matters among those of the same day, and
+  then only through rounding and the starting guess.
+- Heights whose squares overflow or vanish (beyond about 1e154, or under about 1e-158) come back
+  undetermined or unsettled, and the curve that comes with such a mark may hold a NaN.
+- Each core needs about 256 bytes of scratch space for each measurement of its longest seedling.
