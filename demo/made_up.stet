@@ -34,14 +34,43 @@ pub fn season(seed: Int, count: Size) -> List<List<Measurement>> {
   })
 }
 
+// A season that's less tidy. One seedling in five has missed a few measurements, one in ten has
+// them out of order, and one in twenty has had a mishap.
+pub fn untidy_season(seed: Int, count: Size) -> List<List<Measurement>> {
+  var rng = random.new(seed)
+  List.filled_by(count, _ => {
+    truth = curve(edit rng)
+    var measurements = measure(edit rng, truth, 2.0)
+    if rng.chance(0.2) {
+      for _ in 0..2 + rng.below(4) { _ = measurements.remove(rng.below(measurements.size)) }
+    }
+
+    if rng.chance(0.05) {
+      mishaps = [Mishap.dead, :stunted, :cut_short, :camera_failed]
+      mishap = mishaps[rng.below(mishaps.size)]
+      suffer(edit rng, edit measurements, mishap)
+    }
+
+    if rng.chance(0.1) { rng.shuffle(edit measurements) }
+    measurements
+  })
+}
+
+type Mishap = cut_short | overlooked | dead | stunted | ruler_upside_down | camera_failed
+
 pub fn spoil(edit rng: random.Rng, edit measurements: List<Measurement>) {
-  match rng.below(6) {
-    0 => measurements.truncate(rng.below(measurements.size))  // It was dropped on the floor.
-    1 => measurements.retain(_ => rng.chance(0.5))  // It was often overlooked.
-    2 => for edit m in measurements { m.height = 0.0 }  // The seed was dead.
-    3 => for edit m in measurements { m.height = 3.0 + rng.normal() }  // It was stunted.
-    4 => for edit m in measurements { m.height = 200.0 - m.height }  // The ruler was upside down.
-    else => measurements[rng.below(measurements.size)].height = F64.nan()  // The camera failed.
+  mishap = Mishap.all[rng.below(Mishap.all.size)]
+  suffer(edit rng, edit measurements, mishap)
+}
+
+fn suffer(edit rng: random.Rng, edit measurements: List<Measurement>, mishap: Mishap) {
+  match mishap {
+    :cut_short => measurements.truncate(rng.below(measurements.size))
+    :overlooked => measurements.retain(_ => rng.chance(0.5))
+    :dead => for edit m in measurements { m.height = 0.0 }
+    :stunted => for edit m in measurements { m.height = 3.0 + rng.normal() }
+    :ruler_upside_down => for edit m in measurements { m.height = 200.0 - m.height }
+    :camera_failed => measurements[rng.below(measurements.size)].height = F64.nan()
   }
 }
 
