@@ -14,17 +14,30 @@ const rounder = 6755399441055744.0 + 1023.0
 
 // Where a day falls on the standard curve, which is half grown at 0. A NaN stays a NaN.
 pub inline fn position(day: F64, rate: F64, midpoint: F64) -> F64 {
-  x = rate * (day - midpoint)
+  x = unlimited_position(day, rate, midpoint)
   raised = if x < -farthest { -farthest } else { x }
   if raised > farthest { farthest } else { raised }
+}
+
+// Whether a day's position is `unlimited_position`. If two days' are, so are all those between.
+pub inline fn is_in_range(day: F64, rate: F64, midpoint: F64) -> Bool {
+  unlimited_position(day, rate, midpoint).abs() <= farthest
+}
+
+pub inline fn unlimited_position(day: F64, rate: F64, midpoint: F64) -> F64 {
+  rate * (day - midpoint)
 }
 
 // The share of its final height that a seedling has at a `position`, which is 1 / (1 + e^-x).
 pub inline fn share(x: F64) -> F64 {
   // e^-x is 2^n * e^-rest, where n is an integer and rest is at most ln(2) / 2 in size.
   rounded = x.mul_add(-log2_e, rounder)
-  power_of_two = F64.from_bits(rounded.bits() <<% 52)
   rest = (rounded - rounder).mul_add(ln_2, x)
+
+  // Only a NaN fails this test, and `rest` passes that on. The test is cheaper than the one that
+  // `bits` makes otherwise.
+  number = if rounded > 0.0 { rounded } else { 0.0 }
+  power_of_two = F64.from_bits(number.bits() <<% 52)
 
   // e^-rest is falling / rising, by the Padé approximation of degree 6. A ratio suits us, because
   // its division merges with the curve's own.

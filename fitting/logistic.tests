@@ -20,3 +20,8 @@ test "it's a share, or else a NaN came in" (day: F64, rate: F64, midpoint: F64) 
   result = share(position(day, rate, midpoint))
   expect if (rate * (day - midpoint)).is_nan() { result.is_nan() } else { 0.0 < result <= 1.0 }
 }
+
+test "a day that's in range needs no limit" (day: F64, rate: F64, midpoint: F64) {
+  is_unchanged = position(day, rate, midpoint) == unlimited_position(day, rate, midpoint)
+  expect is_in_range(day, rate, midpoint) == is_unchanged
+}

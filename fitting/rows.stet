@@ -1,0 +1,92 @@
+// Rows, which hold a number for each lane of a vector.
+//
+// Most functions here move one lane's numbers out of rows and back. In a loop over the lanes that
+// costs nothing, so the rules can be written for one seedling.
+
+import ../seedlings { Curve }
+import ./equations { Equations }
+import ./search { Search }
+
+pub const width = 8
+
+pub type Lane = Int where 0 <= it < width
+pub type Row = [F64; width]
+
+pub const zeros: Row = [0.0; width]
+
+// A set of lanes, with a bit for each.
+pub type LaneSet = u8
+
+pub inline fn only(lane: Lane) -> LaneSet { u8(1) << lane }
+
+pub inline fn lanes_where(is_member: fn(Lane) -> Bool) -> LaneSet {
+  var lanes: LaneSet = 0
+  for lane in 0..width {
+    lanes |= if is_member(lane) { only(lane) } else { 0 }
+  }
+
+  lanes
+}
+
+pub data Curves { final_height: Row = zeros, rate: Row = zeros, midpoint: Row = zeros }
+
+pub data Searches {
+  best: Curves = Curves {},
+  sums: Equations<Row> = equations.empty(zeros, zeros),
+  trial: Curves = Curves {},
+  damping: Row = zeros,
+}
+
+pub inline fn Searches.get(self, lane: Lane) -> Search {
+  Search {
+    best: @best.get(lane),
+    sums: sums_in(@sums, lane),
+    trial: @trial.get(lane),
+    damping: @damping[lane],
+  }
+}
+
+pub inline fn Searches.set(edit self, lane: Lane, one: Search) {
+  @best.set(lane, one.best)
+  set_sums(edit @sums, lane, one.sums)
+  @trial.set(lane, one.trial)
+  @damping[lane] = one.damping
+}
+
+pub inline fn Curves.get(self, lane: Lane) -> Curve {
+  Curve { final_height: @final_height[lane], rate: @rate[lane], midpoint: @midpoint[lane] }
+}
+
+pub inline fn Curves.set(edit self, lane: Lane, curve: Curve) {
+  @final_height[lane] = curve.final_height
+  @rate[lane] = curve.rate
+  @midpoint[lane] = curve.midpoint
+}
+
+pub inline fn sums_in(rows: Equations<Row>, lane: Lane) -> Equations<F64> {
+  Equations {
+    squared_error: rows.squared_error[lane],
+    a: rows.a[lane],
+    b: rows.b[lane],
+    c: rows.c[lane],
+    aa: rows.aa[lane],
+    ba: rows.ba[lane],
+    bb: rows.bb[lane],
+    ca: rows.ca[lane],
+    cb: rows.cb[lane],
+    cc: rows.cc[lane],
+  }
+}
+
+pub inline fn set_sums(edit rows: Equations<Row>, lane: Lane, sums: Equations<F64>) {
+  rows.squared_error[lane] = sums.squared_error
+  rows.a[lane] = sums.a
+  rows.b[lane] = sums.b
+  rows.c[lane] = sums.c
+  rows.aa[lane] = sums.aa
+  rows.ba[lane] = sums.ba
+  rows.bb[lane] = sums.bb
+  rows.ca[lane] = sums.ca
+  rows.cb[lane] = sums.cb
+  rows.cc[lane] = sums.cc
+}
