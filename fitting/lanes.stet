@@ -5,6 +5,7 @@
 
 import ../seedlings { Fit, Measurement }
 import ./columns { Columns }
+import ./order
 import ./rows { Lane, LaneSet, Searches, sums_in, width }
 import ./search
 import ./start
@@ -21,7 +22,7 @@ type Lanes {
 pub fn fit(seedlings: [List<Measurement>], max_steps: Size, edit fits: [Fit]) {
   require fits.size == seedlings.size
 
-  var lanes = Lanes {}
+  var lanes = Lanes {}, sorted = List<Measurement>()
   for index, measurements in seedlings {
     if start.refusal(measurements) is some(mark) {
       fits[index] = mark
@@ -32,7 +33,8 @@ pub fn fit(seedlings: [List<Measurement>], max_steps: Size, edit fits: [Fit]) {
     if start.is_in_order(measurements) {
       lanes.load(lane, index, measurements)
     } else {
-      lanes.load(lane, index, start.in_order(measurements))
+      order.sort(measurements, edit sorted)
+      lanes.load(lane, index, sorted)
     }
   }
 

@@ -1,4 +1,4 @@
-// What happens to a seedling before its search: it's screened, sorted and given a first guess.
+// What happens to a seedling before its search: it's screened and given a first guess.
 
 import ../seedlings { Curve, Fit, Measurement }
 
@@ -44,13 +44,6 @@ pub simd fn is_in_order(measurements: [Measurement]) -> Bool {
   var drops = 0
   for i in 1..measurements.size { drops += Int(measurements[i].day < measurements[i - 1].day) }
   drops == 0
-}
-
-// Measurements of the same day keep their order, as they do in a list that needs no sorting.
-pub fn in_order(measurements: [Measurement]) -> List<Measurement> {
-  var sorted = copy measurements
-  sorted.sort_with((a, b) => a.day < b.day)
-  sorted
 }
 
 // Guesses a curve for measurements that are in order, and weren't refused.

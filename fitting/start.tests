@@ -18,13 +18,10 @@ test "the guess has a rate when all the measurements near the midpoint share a d
   expect 0.0 < guessed.rate < 10.0 and guessed.midpoint == 10.0
 }
 
-test "sorting puts the days in order, and leaves ties as they were" {
-  given = [(2.0, 1.0), (0.0, 2.0), (-0.0, 3.0), (2.0, 0.5), (1.0, 4.0)].map(
-    ((day, height)) => Measurement { day, height }
-  )
-
-  expect not is_in_order(given) and is_in_order(in_order(given))
-  expect in_order(given).map(m => m.height) == [2.0, 3.0, 4.0, 1.0, 0.5]
+test "days that tie are in order" {
+  flat = Curve { final_height: 1.0, rate: 1.0, midpoint: 2.0 }
+  expect is_in_order(on_curve(flat, [0.0, -0.0, 1.0, 2.0, 2.0]))
+  expect not is_in_order(on_curve(flat, [2.0, 0.0, -0.0, 2.0, 1.0]))
 }
 
 test "a seedling is refused for the first reason that applies" {
