@@ -24,13 +24,14 @@ pub fn fit(seedlings: [List<Measurement>], max_steps: Size, edit fits: [Fit]) {
 
   var lanes = Lanes {}, sorted = List<Measurement>()
   for index, measurements in seedlings {
-    if start.refusal(measurements) is some(mark) {
+    glance = start.glance(measurements)
+    if glance is :doubtful and start.refusal(measurements) is some(mark) {
       fits[index] = mark
       continue
     }
 
     lane = lanes.free_a_lane(max_steps, edit fits)
-    if start.is_in_order(measurements) {
+    if glance is :in_order or (glance is :doubtful and start.is_in_order(measurements)) {
       lanes.load(lane, index, measurements)
     } else {
       order.sort(measurements, edit sorted)

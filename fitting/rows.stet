@@ -3,7 +3,7 @@
 // Most functions here move one lane's numbers out of rows and back. In a loop over the lanes that
 // costs nothing, so the rules can be written for one seedling.
 
-import ../seedlings { Curve }
+import ../seedlings { Curve, Measurement }
 import ./equations { Equations }
 import ./search { Search }
 
@@ -26,6 +26,22 @@ pub inline fn lanes_where(is_member: fn(Lane) -> Bool) -> LaneSet {
   }
 
   lanes
+}
+
+// Four measurements as they lie in memory, with their days in the even lanes.
+pub inline fn four_at(measurements: [Measurement], first: Size) -> Row {
+  require first + 4 <= measurements.size
+
+  var row = zeros
+  for k in 0..width {
+    row[k] = if k % 2 == 0 {
+      measurements[first + k / 2].day
+    } else {
+      measurements[first + k / 2].height
+    }
+  }
+
+  row
 }
 
 pub data Curves { final_height: Row = zeros, rate: Row = zeros, midpoint: Row = zeros }

@@ -1,6 +1,39 @@
 // What happens to a seedling before its search: it's screened and given a first guess.
 
 import ../seedlings { Curve, Fit, Measurement }
+import ./rows { LaneSet, Row, width, zeros }
+
+// What one quick pass shows. A seedling that isn't `doubtful` has no `refusal`.
+pub type Glance = in_order | out_of_order | doubtful
+
+pub simd fn glance(measurements: [Measurement]) -> Glance {
+  if measurements.size < 5 { return :doubtful }
+
+  // Three measurements are usually enough to show three days, and a height above zero.
+  first = measurements[0]
+  middle = measurements[measurements.size / 2]
+  last = measurements[measurements.size - 1]
+  has_three_days = first.day != middle.day and middle.day != last.day and first.day != last.day
+  has_emerged = last.height > 0.0 or middle.height > 0.0 or first.height > 0.0
+  if not (has_three_days and has_emerged) { return :doubtful }
+
+  // These are of the changes from each measurement to the next. Any NaN or infinity spoils a total.
+  var least = zeros, totals = zeros
+  for next in 0..measurements.size - 1 by 4 {
+    at = min(next, measurements.size - 5)  // The last four may overlap those before.
+    (before, after) = (rows.four_at(measurements, at), rows.four_at(measurements, at + 1))
+    for k in 0..width {
+      change = after[k] - before[k]
+      least[k] = if change < least[k] { change } else { least[k] }
+      totals[k] += change
+    }
+  }
+
+  if rows.lanes_where(k => not totals[k].is_finite()) != 0 { return :doubtful }
+
+  day_lanes: LaneSet = 0b0101_0101
+  if (rows.lanes_where(k => least[k] < 0.0) & day_lanes) == 0 { :in_order } else { :out_of_order }
+}
 
 // The mark for a seedling that isn't worth a search, or none if it is.
 pub fn refusal(measurements: [Measurement]) -> Fit? {
@@ -70,8 +103,8 @@ pub fn guess(measurements: [Measurement]) -> Curve {
   middle = if is_falling { grown - 0.5 } else { count - 0.5 - grown }
 
   // A jump has no area and noise can give it less, but the search needs a slope to start from.
-  width = (grown - squares / (peak * peak)).clamp(0.5, count / 4.0)
-  rate = 1.0 / (width * days_per_rank(measurements, middle - width, middle + width + 1.0))
+  span = (grown - squares / (peak * peak)).clamp(0.5, count / 4.0)
+  rate = 1.0 / (span * days_per_rank(measurements, middle - span, middle + span + 1.0))
 
   Curve {
     final_height: peak,
