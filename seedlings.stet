@@ -2,9 +2,9 @@
 
 pub module
 
-import ./fitting/lanes
 import ./fitting/logistic
 import ./fitting/plain
+import ./fitting/schedule
 
 // Any units will do, and the results are in the same ones.
 pub data Measurement { day: F64, height: F64 }
@@ -65,7 +65,7 @@ pub fn fit(seedlings: [List<Measurement>], max_steps: Size = 100) -> List<Fit> {
 
   var fits = List.filled(seedlings.size, Fit.too_little_data)  // Each of these is overwritten.
   fits.parallel_chunks(seedlings_per_job, (first, edit chunk) => {
-    lanes.fit(seedlings[first..first + chunk.size], max_steps, edit chunk)
+    schedule.fit(seedlings[first..first + chunk.size], max_steps, edit chunk)
   })
 
   fits

@@ -1,46 +1,125 @@
 // Eight seedlings' measurements, laid out with a column for each lane.
 
+import arrays
 import ../seedlings { Measurement }
-import ./rows { Lane, Row, width, zeros }
+import ./rows { Lane, LaneSet, Row, width, zeros }
+
+const most: Size = 1 << 56
 
 // One measurement from each lane's seedling.
 pub data Slot { day: Row = zeros, height: Row = zeros }
 
 pub type Columns {
-  // A lane's seedling is in the first `counts[lane]` slots, in order of day. The rest hold whatever
-  // was there before.
+  // A lane's seedling is in the first `counts[lane]` slots. The rest of its column means nothing.
   pub readonly slots: List<Slot> = [],
-  pub readonly counts: [Size; width] = [0; width],  // An idle lane has 0.
+  pub readonly counts: [Size; width] = [0; width],
   pub readonly last_days: Row = zeros,
+
+  // These cover the counts of all the lanes that are in use.
+  pub readonly shortest: Size = most,
+  pub readonly longest: Size = 0,
 }
 
 pub fn Columns.new() -> Columns { Columns {} }
 
-// The measurements have to be in order.
-pub fn Columns.put(edit self, lane: Lane, measurements: [Measurement]) {
-  require measurements.size > 0
+// Fills every lane from the seedling at its index. Each needs at least four measurements.
+pub inline fn Columns.fill(edit self, seedlings: [List<Measurement>], indexes: [Size; width]) {
+  sources = arrays.map(indexes, index => seedlings[index][..])
+  for lane in 0..width { @counts[lane] = sources[lane].size }
+  @narrow_to(0xff)
+  @reserve(@longest + 3)
 
-  if @slots.size < measurements.size { @slots.grow_to(measurements.size, Slot {}) }
-  for i, m in measurements {
-    @slots[i].day[lane] = m.day
-    @slots[i].height[lane] = m.height
+  for first in 0..@longest by 4 {
+    // A seedling that has run out repeats its last four, so that its lane holds ordinary numbers.
+    fours = arrays.map(sources, source => rows.four_at(source, min(first, source.size - 4)))
+    turned = transposed(fours)
+    edit block = @slots[first..first + 4]
+    for i in 0..4 {
+      block[i] = Slot { day: turned[2 * i], height: turned[2 * i + 1] }
+    }
   }
 
-  @counts[lane] = measurements.size
+  // So if four doesn't divide its count, its last few are in the wrong slots.
+  for lane, source in sources {
+    if source.size % 4 != 0 {
+      for i in source.size - 3..source.size { @set(i, lane, source[i]) }
+    }
+
+    @last_days[lane] = source[source.size - 1].day
+  }
+}
+
+inline fn transposed(take square: [Row; width]) -> [Row; width] {
+  for k in 0..4 {
+    (square[k], square[k + 4]) = exchanged(square[k], square[k + 4], 4)
+  }
+
+  for k in 0..4 {
+    i = k + (k & 2)
+    (square[i], square[i + 2]) = exchanged(square[i], square[i + 2], 2)
+  }
+
+  for k in 0..4 {
+    (square[2 * k], square[2 * k + 1]) = exchanged(square[2 * k], square[2 * k + 1], 1)
+  }
+
+  square
+}
+
+// Cuts two rows into runs of a size, and swaps the first's odd runs with the second's even ones.
+inline fn exchanged(a: Row, b: Row, size: Int) -> (Row, Row) {
+  var first = zeros, second = zeros
+  for k in 0..width {
+    first[k] = if (k & size) == 0 { a[k] } else { b[k ^ size] }
+  }
+
+  for k in 0..width {
+    second[k] = if (k & size) == 0 { a[k ^ size] } else { b[k] }
+  }
+
+  (first, second)
+}
+
+// Replaces a lane's measurements with the same ones in another order.
+pub fn Columns.reorder(edit self, lane: Lane, measurements: [Measurement]) {
+  require measurements.size == @counts[lane] > 0
+
+  for i, m in measurements { @set(i, lane, m) }
   @last_days[lane] = measurements[measurements.size - 1].day
 }
 
-pub fn Columns.clear(edit self, lane: Lane) { @counts[lane] = 0 }
-
-// The fewest measurements in a busy lane, and the most.
-pub inline fn Columns.extent(self) -> (Size, Size) {
-  var longest: Size = 0
-  for count in @counts { longest = max(longest, count) }
-
-  var shortest = longest
-  for count in @counts {
-    shortest = min(shortest, if count > 0 { count } else { longest })
+// Copies a seedling from another's lane into one of these.
+pub inline fn Columns.copy_lane(edit self, lane: Lane, other: Columns, other_lane: Lane) {
+  count = other.counts[other_lane]
+  @reserve(count)
+  from = other.slots[..count]
+  edit to = @slots[..count]
+  for i in 0..count {
+    to[i].day[lane] = from[i].day[other_lane]
+    to[i].height[lane] = from[i].height[other_lane]
   }
 
-  (shortest, longest)
+  @counts[lane] = count
+  (@shortest, @longest) = (min(@shortest, count), max(@longest, count))
+  @last_days[lane] = other.last_days[other_lane]
+}
+
+// Says which lanes are in use, so that no time is spent on the others' measurements.
+pub inline fn Columns.narrow_to(edit self, lanes: LaneSet) {
+  var longest: Size = 0, shortest: Size = most
+  for lane in 0..width {
+    longest = max(longest, if rows.has(lanes, lane) { @counts[lane] } else { 0 })
+    shortest = min(shortest, if rows.has(lanes, lane) { @counts[lane] } else { most })
+  }
+
+  (@shortest, @longest) = (shortest, longest)
+}
+
+inline fn Columns.reserve(edit self, count: Int) {
+  if @slots.size < count { @slots.grow_to(count, Slot {}) }
+}
+
+inline fn Columns.set(edit self, i: Int, lane: Lane, m: Measurement) {
+  @slots[i].day[lane] = m.day
+  @slots[i].height[lane] = m.height
 }

@@ -1,81 +1,105 @@
-// Runs eight searches side by side, one in each lane of a vector.
-//
-// Seedlings need anything from two steps to a hundred, so a lane that finishes takes the next
-// seedling at once, and doesn't wait for its neighbors. No value ever passes between lanes.
+// Runs eight searches side by side, one in each lane of a vector. No value ever passes between
+// lanes.
 
 import ../seedlings { Fit, Measurement }
 import ./columns { Columns }
+import ./equations { Equations }
+import ./guess
 import ./order
 import ./rows { Lane, LaneSet, Searches, sums_in, width }
 import ./search
-import ./start
 import ./sums
 
-type Lanes {
-  columns: Columns = Columns.new(),
-  owners: [Size; width] = [0; width],  // The index of each lane's seedling.
-  steps: [Size; width] = [0; width],
+// Up to eight seedlings that weren't refused.
+pub data Group {
+  indexes: [Size; width] = [0; width],
+  size: Int where 0 <= it <= width = 0,
+  out_of_order: LaneSet = 0,
+}
+
+pub type Lanes {
   searches: Searches = Searches {},
+  steps: [Int; width] = [0; width],
+  owners: [Size; width] = [0; width],  // The index of each lane's seedling.
+  columns: Columns = Columns.new(),
+  pub readonly searching: LaneSet = 0,
+  stopped: LaneSet = 0,  // These keep their results until they're reported.
 }
 
-// Writes each seedling's fit at the same index.
-pub fn fit(seedlings: [List<Measurement>], max_steps: Size, edit fits: [Fit]) {
-  require fits.size == seedlings.size
+pub fn Lanes.new() -> Lanes { Lanes {} }
 
-  var lanes = Lanes {}, sorted = List<Measurement>()
-  for index, measurements in seedlings {
-    glance = start.glance(measurements)
-    if glance is :doubtful and start.refusal(measurements) is some(mark) {
-      fits[index] = mark
-      continue
-    }
+// Starts a search for each seedling of a group. `sorted` is scratch space.
+pub simd fn Lanes.begin(
+  edit self,
+  seedlings: [List<Measurement>],
+  group: Group,
+  edit sorted: List<Measurement>,
+) {
+  require group.size > 0, @searching == 0, @stopped == 0
 
-    lane = lanes.free_a_lane(max_steps, edit fits)
-    if glance is :in_order or (glance is :doubtful and start.is_in_order(measurements)) {
-      lanes.load(lane, index, measurements)
-    } else {
-      order.sort(measurements, edit sorted)
-      lanes.load(lane, index, sorted)
-    }
-  }
-
-  while lanes.columns.counts.any(count => count > 0) { lanes.step(max_steps, edit fits) }
-}
-
-fn Lanes.free_a_lane(edit self, max_steps: Size, edit fits: [Fit]) -> Lane {
-  loop {
-    if @columns.counts.find(0) is some(lane) { return lane }
-    @step(max_steps, edit fits)
-  }
-}
-
-fn Lanes.load(edit self, lane: Lane, owner: Size, measurements: [Measurement]) {
-  @columns.put(lane, measurements)
-  @owners[lane] = owner
-  @steps[lane] = 0
-  @searches.set(lane, search.begin(start.guess(measurements)))
-}
-
-// Tries every lane's trial, and then writes the fits of those that have finished.
-fn Lanes.step(edit self, max_steps: Size, edit fits: [Fit]) {
-  stopped = advance(edit @searches, @columns)
+  // Spare lanes repeat the first seedling, but don't search.
   for lane in 0..width {
-    if @columns.counts[lane] == 0 { continue }
-    if (stopped & rows.only(lane)) != 0 or @steps[lane] == max_steps {
-      fits[@owners[lane]] = @searches.get(lane).verdict(@steps[lane], @columns.counts[lane])
-      @columns.clear(lane)
-    } else {
-      @steps[lane] += 1
-    }
+    @owners[lane] = if lane < group.size { group.indexes[lane] } else { group.indexes[0] }
   }
+
+  @columns.fill(seedlings, @owners)
+  rows.each_of(group.out_of_order, lane => {
+    order.sort(seedlings[@owners[lane]], edit sorted)
+    @columns.reorder(lane, sorted)
+  })
+
+  guesses = guess.curves(@columns)
+  for lane in 0..width { @searches.set(lane, search.begin(guesses.get(lane))) }
+  @steps = [0; width]
+  @searching = rows.lanes_where(lane => lane < group.size)
 }
 
-// Advances each lane's search, and returns those that have settled or are stuck.
-simd fn advance(edit searches: Searches, columns: Columns) -> LaneSet {
-  tried = sums.at(searches.trial, columns)
+// Tries each search's trial, and stops those that have settled, are stuck or have no steps left.
+pub simd fn Lanes.step(edit self, max_steps: Size) {
+  require @searching != 0
+
+  searching = @searching
+  tried = sums.at(@searches.trial, @columns, searching)
   for lane in 0..width {
-    searches.set(lane, searches.get(lane).advance(sums_in(tried, lane)))
+    // Any other lane rejects its trial, and so keeps its result.
+    error = if rows.has(searching, lane) { tried.squared_error[lane] } else { F64.infinity() }
+    before = @searches.get(lane)
+    @searches.set(lane, before.advance(Equations { ..sums_in(tried, lane), squared_error: error }))
   }
 
-  rows.lanes_where(lane => searches.get(lane).has_settled() | searches.get(lane).is_stuck())
+  ended = searching & rows.lanes_where(lane => {
+    @searches.get(lane).has_settled() | @searches.get(lane).is_stuck() | (@steps[lane] == max_steps)
+  })
+
+  going = searching & ~ended
+  for lane in 0..width {
+    @steps[lane] = if rows.has(going, lane) { @steps[lane] + 1 } else { @steps[lane] }
+  }
+
+  (@searching, @stopped) = (going, @stopped | ended)
+}
+
+// Writes the fits of the searches that have stopped, which frees their lanes.
+pub simd fn Lanes.report(edit self, edit fits: [Fit]) {
+  rows.each_of(@stopped, lane => {
+    fits[@owners[lane]] = @searches.get(lane).verdict(@steps[lane], @columns.counts[lane])
+  })
+
+  @stopped = 0
+  @columns.narrow_to(@searching)
+}
+
+pub fn Lanes.is_full(self) -> Bool { (@searching | @stopped) == 0xff }
+
+// Moves a search from another's lane into a free one of these.
+pub simd fn Lanes.adopt(edit self, edit other: Lanes, from: Lane) {
+  require not @is_full()
+
+  lane = (~(@searching | @stopped)).trailing_zeros()
+  @searches.set(lane, other.searches.get(from))
+  @steps[lane] = other.steps[from]
+  @owners[lane] = other.owners[from]
+  @columns.copy_lane(lane, other.columns, from)
+  @searching |= rows.only(lane)
+  other.searching &= ~rows.only(from)
 }

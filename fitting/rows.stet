@@ -19,6 +19,16 @@ pub type LaneSet = u8
 
 pub inline fn only(lane: Lane) -> LaneSet { u8(1) << lane }
 
+pub inline fn has(lanes: LaneSet, lane: Lane) -> Bool { (lanes >> lane) & 1 != 0 }
+
+pub inline fn each_of(lanes: LaneSet, visit: fn(Lane)) {
+  var rest = lanes
+  while rest != 0 {
+    visit(rest.trailing_zeros())
+    rest &= rest - 1
+  }
+}
+
 pub inline fn lanes_where(is_member: fn(Lane) -> Bool) -> LaneSet {
   var lanes: LaneSet = 0
   for lane in 0..width {

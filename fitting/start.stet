@@ -1,6 +1,6 @@
-// What happens to a seedling before its search: it's screened and given a first guess.
+// Screens a seedling before its search.
 
-import ../seedlings { Curve, Fit, Measurement }
+import ../seedlings { Fit, Measurement }
 import ./rows { LaneSet, Row, width, zeros }
 
 // What one quick pass shows. A seedling that isn't `doubtful` has no `refusal`.
@@ -77,60 +77,4 @@ pub simd fn is_in_order(measurements: [Measurement]) -> Bool {
   var drops = 0
   for i in 1..measurements.size { drops += Int(measurements[i].day < measurements[i - 1].day) }
   drops == 0
-}
-
-// Guesses a curve for measurements that are in order, and weren't refused.
-//
-// If p is the share that's grown, the area under p is the time since the midpoint, and the area
-// under p * (1 - p) is 1 / rate. We count both in ranks, as if the measurements were a day apart,
-// and only then look up the real days. So a measurement that's far from the others doesn't spoil
-// the guess.
-pub fn guess(measurements: [Measurement]) -> Curve {
-  require measurements.size >= 2
-
-  var peak = 0.0, total = 0.0, squares = 0.0, moment = 0.0
-  for rank, m in measurements {
-    peak = if m.height > peak { m.height } else { peak }
-    total += m.height
-    squares += m.height * m.height
-    moment += m.height * F64(rank)
-  }
-
-  last = measurements.size - 1
-  count = F64(measurements.size)
-  grown = total / peak
-  is_falling = moment < total * F64(last) / 2.0
-  middle = if is_falling { grown - 0.5 } else { count - 0.5 - grown }
-
-  // A jump has no area and noise can give it less, but the search needs a slope to start from.
-  span = (grown - squares / (peak * peak)).clamp(0.5, count / 4.0)
-  rate = 1.0 / (span * days_per_rank(measurements, middle - span, middle + span + 1.0))
-
-  Curve {
-    final_height: peak,
-    rate: if is_falling { -rate } else { rate },
-    midpoint: day_at(measurements, middle),
-  }
-}
-
-// The mean gap between two ranks, or over the whole season if those fall on one day.
-inline fn days_per_rank(measurements: [Measurement], from: F64, to: F64) -> F64 {
-  require measurements.size >= 2
-
-  last = measurements.size - 1
-  early = from.to_int_clamped(0, last - 1)
-  late = to.to_int_clamped(early + 1, last)
-  days = measurements[late].day - measurements[early].day
-  if days > 0.0 { return days / F64(late - early) }
-
-  (measurements[last].day - measurements[0].day) / F64(last)
-}
-
-// The day at a rank that may fall between two measurements. It stays within the season.
-inline fn day_at(measurements: [Measurement], rank: F64) -> F64 {
-  require measurements.size >= 2
-
-  before = rank.to_int_clamped(0, measurements.size - 2)
-  gap = measurements[before + 1].day - measurements[before].day
-  measurements[before].day + gap * (rank - F64(before)).clamp(0.0, 1.0)
 }

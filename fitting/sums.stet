@@ -3,7 +3,7 @@
 import ./columns { Columns, Slot }
 import ./equations { Equations }
 import ./logistic
-import ./rows { Curves, Lane, Row, set_sums, sums_in, width, zeros }
+import ./rows { Curves, Lane, LaneSet, Row, set_sums, sums_in, width, zeros }
 
 // A share takes a long chain of instructions, which ends in a division. So each is started this
 // many slots before it's added, and the additions fill the wait. No seedling is shorter than this.
@@ -13,11 +13,9 @@ const lead = 4
 type Points { x: Row = zeros, share: Row = zeros }
 
 // Each busy lane's equations at its curve. An idle lane's mean nothing.
-pub inline fn at(curves: Curves, columns: Columns) -> Equations<Row> {
-  (shortest, longest) = columns.extent()
-  slots = columns.slots[..longest]
+pub inline fn at(curves: Curves, columns: Columns, busy: LaneSet) -> Equations<Row> {
+  slots = columns.slots[..columns.longest]
   first_days = slots[0].day
-  busy = rows.lanes_where(lane => columns.counts[lane] > 0)
   near = rows.lanes_where(lane => {
     (rate, midpoint) = (curves.rate[lane], curves.midpoint[lane])
     logistic.is_in_range(first_days[lane], rate, midpoint)
@@ -26,9 +24,9 @@ pub inline fn at(curves: Curves, columns: Columns) -> Equations<Row> {
 
   // Few curves are so steep that their positions have to be limited.
   if (busy & ~near) == 0 {
-    add_up(curves, slots, columns.counts, shortest, false)
+    add_up(curves, slots, columns.counts, columns.shortest, false)
   } else {
-    add_up(curves, slots, columns.counts, shortest, true)
+    add_up(curves, slots, columns.counts, columns.shortest, true)
   }
 }
 

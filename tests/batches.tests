@@ -36,3 +36,9 @@ test "a short seedling isn't affected by what a long one left in its lane" {
   expect fits[8..].all(fit => fit is :settled(_, _))
   expect exactly(fits) == exactly(plain.fit(batch, 100))
 }
+
+test "an untidy season gets the plain version's fits, though stragglers pile up" {
+  var rng = random.new(5), season = made_up.untidy_season(5, 200)
+  for edit measurements in season[100..160] { made_up.spoil(edit rng, edit measurements) }
+  expect exactly(seedlings.fit(season)) == exactly(plain.fit(season, 100))
+}

@@ -1,0 +1,36 @@
+// Each number says which seedling and measurement it's from.
+fn numbered(seedling: Int, count: Size) -> List<Measurement> {
+  List.filled_by(count, i => Measurement { day: F64(100 * seedling + i), height: F64(-i - 1) })
+}
+
+fn Columns.column(self, lane: Lane) -> List<Measurement> {
+  @slots[..@counts[lane]].map(slot => Measurement {
+    day: slot.day[lane],
+    height: slot.height[lane],
+  })
+}
+
+test "each lane gets its own seedling, whatever their lengths" (extras: [u8; width]) {
+  seedlings = List.filled_by(width, i => numbered(i, 4 + extras[i] % 14))
+  var columns = Columns.new()
+  columns.fill(seedlings, [7, 6, 5, 4, 3, 2, 1, 0])
+
+  for lane in 0..width {
+    expect columns.column(lane) == seedlings[7 - lane]
+    expect columns.last_days[lane] == seedlings[7 - lane].last()?.day
+  }
+
+  expect columns.shortest == seedlings.map(seedling => seedling.size).min()
+  expect columns.longest == seedlings.map(seedling => seedling.size).max()
+}
+
+test "a seedling that moves in leaves its neighbors alone" {
+  seedlings = [numbered(0, 9), numbered(1, each(4, 30))]
+  var home = Columns.new(), other = Columns.new()
+  home.fill(seedlings, [0; width])
+  other.fill(seedlings, [0, 0, 1, 0, 0, 0, 0, 0])
+  home.copy_lane(5, other, 2)
+
+  for lane in 0..width { expect home.column(lane) == seedlings[Int(lane == 5)] }
+  expect (home.shortest, home.longest) == (min(9, seedlings[1].size), max(9, seedlings[1].size))
+}

@@ -1,0 +1,69 @@
+// Decides which seedlings share a vector, on one core.
+//
+// Most seedlings settle in about the same few steps, so eight newcomers are loaded, guessed and
+// started together, which is far cheaper than one by one. But some need a hundred steps. So once
+// half have stopped, the rest move in with the stragglers, whose lanes are refilled one at a time.
+
+import ../seedlings { Fit, Measurement }
+import ./lanes { Group, Lanes }
+import ./rows { width }
+import ./start
+
+// Writes each seedling's fit at the same index.
+pub fn fit(seedlings: [List<Measurement>], max_steps: Size, edit fits: [Fit]) {
+  require fits.size == seedlings.size
+
+  var newcomers = Lanes.new(), stragglers = Lanes.new(), sorted = List<Measurement>()
+  var next: Size = 0
+  loop {
+    group = next_group(seedlings, edit next, edit fits)
+    if group.size == 0 { break }
+
+    newcomers.begin(seedlings, group, edit sorted)
+    while newcomers.searching.count_ones() > width / 2 { newcomers.step(max_steps) }
+    newcomers.report(edit fits)
+
+    if stragglers.searching == 0 {
+      swap(edit newcomers, edit stragglers)
+    } else {
+      rows.each_of(newcomers.searching, lane => {
+        free_a_lane(edit stragglers, max_steps, edit fits)
+        stragglers.adopt(edit newcomers, lane)
+      })
+    }
+  }
+
+  while stragglers.searching != 0 {
+    stragglers.step(max_steps)
+    stragglers.report(edit fits)
+  }
+}
+
+fn free_a_lane(edit stragglers: Lanes, max_steps: Size, edit fits: [Fit]) {
+  if not stragglers.is_full() { return }
+  while stragglers.searching == 0xff { stragglers.step(max_steps) }
+  stragglers.report(edit fits)
+}
+
+// Gathers the next seedlings that are worth a search, and marks those that it passes over.
+simd fn next_group(seedlings: [List<Measurement>], edit next: Size, edit fits: [Fit]) -> Group {
+  var group = Group {}
+  while group.size < width and next < seedlings.size {
+    index = next
+    next += 1
+
+    measurements = seedlings[index]
+    glance = start.glance(measurements)
+    if glance is :doubtful and start.refusal(measurements) is some(mark) {
+      fits[index] = mark
+      continue
+    }
+
+    is_in_order = glance is :in_order or (glance is :doubtful and start.is_in_order(measurements))
+    group.out_of_order |= u8(Int(not is_in_order)) << group.size
+    group.indexes[group.size] = index
+    group.size += 1
+  }
+
+  group
+}
