@@ -6,7 +6,7 @@ import ./columns { Columns }
 import ./equations { Equations }
 import ./guess
 import ./order
-import ./rows { Lane, LaneSet, Searches, sums_in, width }
+import ./rows { Lane, LaneSet, Reviews, Searches, sums_in, width }
 import ./search
 import ./sums
 
@@ -81,8 +81,13 @@ pub simd fn Lanes.step(edit self, max_steps: Size) {
 
 // Writes the fits of the searches that have stopped, which frees their lanes.
 pub simd fn Lanes.report(edit self, edit fits: [Fit]) {
+  var reviews = Reviews {}
+  for lane in 0..width {
+    reviews.set(lane, @searches.get(lane).review(@columns.counts[lane]))
+  }
+
   rows.each_of(@stopped, lane => {
-    fits[@owners[lane]] = @searches.get(lane).verdict(@steps[lane], @columns.counts[lane])
+    fits[@owners[lane]] = @searches.get(lane).verdict(@steps[lane], reviews.get(lane))
   })
 
   @stopped = 0

@@ -3,9 +3,9 @@
 // Most functions here move one lane's numbers out of rows and back. In a loop over the lanes that
 // costs nothing, so the rules can be written for one seedling.
 
-import ../seedlings { Curve, Measurement }
+import ../seedlings { Curve, Measurement, StandardErrors }
 import ./equations { Equations }
-import ./search { Search }
+import ./search { Review, Search }
 
 pub const width = 8
 
@@ -61,6 +61,35 @@ pub data Searches {
   sums: Equations<Row> = equations.empty(zeros, zeros),
   trial: Curves = Curves {},
   damping: Row = zeros,
+}
+
+// Flags are as wide as floats here, so that they share a loop at no cost.
+pub data Reviews {
+  is_determined: [u64; width] = [0; width],
+  has_settled: [u64; width] = [0; width],
+  final_height_error: Row = zeros,
+  rate_error: Row = zeros,
+  midpoint_error: Row = zeros,
+}
+
+pub inline fn Reviews.get(self, lane: Lane) -> Review {
+  Review {
+    is_determined: @is_determined[lane] != 0,
+    has_settled: @has_settled[lane] != 0,
+    errors: StandardErrors {
+      final_height: @final_height_error[lane],
+      rate: @rate_error[lane],
+      midpoint: @midpoint_error[lane],
+    },
+  }
+}
+
+pub inline fn Reviews.set(edit self, lane: Lane, one: Review) {
+  @is_determined[lane] = if one.is_determined { 1 } else { 0 }
+  @has_settled[lane] = if one.has_settled { 1 } else { 0 }
+  @final_height_error[lane] = one.errors.final_height
+  @rate_error[lane] = one.errors.rate
+  @midpoint_error[lane] = one.errors.midpoint
 }
 
 pub inline fn Searches.get(self, lane: Lane) -> Search {

@@ -73,13 +73,38 @@ pub inline fn Search.has_settled(self) -> Bool {
 
 pub inline fn Search.is_stuck(self) -> Bool { @damping > most_damping }
 
-// The result of a search over `count` measurements that has stopped.
-pub inline fn Search.verdict(self, steps: Int, count: Size) -> Fit {
-  require count >= 4
+// What a verdict needs that takes arithmetic. The errors only mean something if both are true.
+pub data Review { is_determined: Bool, has_settled: Bool, errors: StandardErrors }
 
+// Reviews a search over `count` measurements that has stopped.
+pub inline fn Search.review(self, count: Size) -> Review {
+  claim result.has_settled == @has_settled()
+
+  // The diagonal of the matrix's inverse is each unknown's variance, for noise of size 1.
+  factors = equations.factor(@sums, 0.0)
+  a = factors.inverse_form(Vector { a: 1.0, b: 0.0, c: 0.0 })
+  b = factors.inverse_form(Vector { a: 0.0, b: 1.0, c: 0.0 })
+  c = factors.inverse_form(Vector { a: 0.0, b: 0.0, c: 1.0 })
+  is_determined = factors.is_positive_definite()
+    & (a < hopeless_variance)
+    & (b < hopeless_variance)
+    & (c < hopeless_variance)
+
+  noise = (@sums.squared_error / F64(count - 3)).sqrt()
+  errors = StandardErrors {
+    final_height: noise * a.sqrt(),
+    rate: noise * b.sqrt() / @best.final_height * @best.rate,
+    midpoint: noise * c.sqrt() / @best.final_height / @best.rate,
+  }
+
+  Review { is_determined, has_settled: @has_settled(), errors }
+}
+
+// The result of a search that has stopped.
+pub inline fn Search.verdict(self, steps: Int, review: Review) -> Fit {
   // Error bars only go with a search that has settled, on a curve that grows, and they're finite.
   claim if result is :settled(found, errors) {
-    @has_settled()
+    review.has_settled
       and found.curve.final_height > 0.0
       and found.curve.rate > 0.0
       and errors.final_height.is_finite()
@@ -93,25 +118,14 @@ pub inline fn Search.verdict(self, steps: Int, count: Size) -> Fit {
     and identical(found.squared_error, @sums.squared_error)
 
   attempt = Attempt { curve: @best, squared_error: @sums.squared_error, steps }
-
-  // The diagonal of the matrix's inverse is each unknown's variance, for noise of size 1.
-  factors = equations.factor(@sums, 0.0)
-  a = factors.inverse_form(Vector { a: 1.0, b: 0.0, c: 0.0 })
-  b = factors.inverse_form(Vector { a: 0.0, b: 1.0, c: 0.0 })
-  c = factors.inverse_form(Vector { a: 0.0, b: 0.0, c: 1.0 })
-  is_determined = factors.is_positive_definite() and [a, b, c].all(v => v < hopeless_variance)
-
-  if not is_determined { return :undetermined(attempt) }
-  if not @has_settled() { return :unsettled(attempt) }
+  if not review.is_determined { return :undetermined(attempt) }
+  if not review.has_settled { return :unsettled(attempt) }
   if not (@best.final_height > 0.0 and @best.rate > 0.0) { return :not_growing(attempt) }
 
-  noise = (@sums.squared_error / F64(count - 3)).sqrt()
-  final_height = noise * a.sqrt()
-  rate = noise * b.sqrt() / @best.final_height * @best.rate
-  midpoint = noise * c.sqrt() / @best.final_height / @best.rate
+  StandardErrors { final_height, rate, midpoint } = review.errors
   if not (final_height.is_finite() and rate.is_finite() and midpoint.is_finite()) {
     return :undetermined(attempt)
   }
 
-  :settled(attempt, StandardErrors { final_height, rate, midpoint })
+  :settled(attempt, review.errors)
 }

@@ -6,6 +6,8 @@ fn sums(squared_error: F64, pull: F64) -> Equations<F64> {
   Equations { ..equations.empty(squared_error, 0.0), a: pull, aa: 4.0, bb: 4.0, cc: 4.0 }
 }
 
+fn Search.outcome(self, steps: Int, count: Size) -> Fit { @verdict(steps, @review(count)) }
+
 test "a better trial is accepted, and eases the damping" {
   first = begin(guess).advance(sums(9.0, 4.0))
   expect first.best == guess and first.trial.final_height.is_near(11.0, 0.001)
@@ -34,16 +36,16 @@ test "a search that's always rejected gets stuck, and doesn't pass for settled" 
     search = search.advance(sums(10.0, 0.0))
   }
 
-  expect search.is_stuck() and search.verdict(13, 40) is :unsettled(_)
+  expect search.is_stuck() and search.outcome(13, 40) is :unsettled(_)
 }
 
 test "error bars are in each parameter's own units" {
   // The noise is sqrt(9 / (4 - 3)), so each unknown's error is 3 / sqrt(4).
-  :settled(_, errors) = begin(guess).advance(sums(9.0, 0.0)).verdict(0, 4) else panic("it settled")
+  :settled(_, errors) = begin(guess).advance(sums(9.0, 0.0)).outcome(0, 4) else panic("it settled")
   expect errors == StandardErrors { final_height: 1.5, rate: 0.3, midpoint: 0.075 }
 }
 
 test "an error bar that overflows isn't reported" {
   slow = Curve { ..guess, rate: 1e-320 }
-  expect begin(slow).advance(sums(9.0, 0.0)).verdict(0, 4) is :undetermined(_)
+  expect begin(slow).advance(sums(9.0, 0.0)).outcome(0, 4) is :undetermined(_)
 }
