@@ -14,13 +14,17 @@ pub fn fit(seedlings: [List<Measurement>], max_steps: Size, edit fits: [Fit]) {
   require fits.size == seedlings.size
 
   var newcomers = Lanes.new(), stragglers = Lanes.new(), sorted = List<Measurement>()
-  var next: Size = 0
+  var next: Size = 0, fetched: Size = 0
   loop {
     group = next_group(seedlings, edit next, edit fits)
     if group.size == 0 { break }
 
     newcomers.begin(seedlings, group, edit sorted)
-    while newcomers.searching.count_ones() > width / 2 { newcomers.step(max_steps) }
+    while newcomers.searching.count_ones() > width / 2 {
+      prefetch(seedlings, edit fetched, next)
+      newcomers.step(max_steps)
+    }
+
     newcomers.report(edit fits)
 
     if stragglers.searching == 0 {
@@ -36,6 +40,17 @@ pub fn fit(seedlings: [List<Measurement>], max_steps: Size, edit fits: [Fit]) {
   while stragglers.searching != 0 {
     stragglers.step(max_steps)
     stragglers.report(edit fits)
+  }
+}
+
+// Starts loading a few of the next group's seedlings into the cache, to arrive during a step.
+// Asking for more at once would stall the processor, which also follows a long seedling by itself.
+fn prefetch(seedlings: [List<Measurement>], edit fetched: Size, next: Size) {
+  from = max(fetched, next)
+  fetched = min(min(from + 3, next + 2 * width), seedlings.size)
+  for index in from..fetched {
+    measurements = seedlings[index]
+    for i in 0..min(measurements.size, 64) by 4 { measurements.prefetch(i) }
   }
 }
 
