@@ -19,8 +19,9 @@ pub data Group {
 
 pub type Lanes {
   searches: Searches = Searches {},
-  steps: [Int; width] = [0; width],
+  steps: [Size; width] = [0; width],
   owners: [Size; width] = [0; width],  // The index of each lane's seedling.
+  counts: [Size; width] = [0; width],  // A result keeps this when it leaves its measurements.
   columns: Columns = Columns.new(),
   pub readonly searching: LaneSet = 0,
   stopped: LaneSet = 0,  // These keep their results until they're reported.
@@ -51,6 +52,7 @@ pub simd fn Lanes.begin(
   guesses = guess.curves(@columns)
   for lane in 0..width { @searches.set(lane, search.begin(guesses.get(lane))) }
   @steps = [0; width]
+  @counts = @columns.counts
   @searching = rows.lanes_where(lane => lane < group.size)
 }
 
@@ -73,38 +75,47 @@ pub simd fn Lanes.step(edit self, max_steps: Size) {
 
   going = searching & ~ended
   for lane in 0..width {
-    @steps[lane] = if rows.has(going, lane) { @steps[lane] + 1 } else { @steps[lane] }
+    @steps[lane] = if rows.has(going, lane) & (@steps[lane] < max_steps) {
+      @steps[lane] + 1
+    } else {
+      @steps[lane]
+    }
   }
 
   (@searching, @stopped) = (going, @stopped | ended)
+  if ended != 0 { @columns.narrow_to(going) }
 }
 
 // Writes the fits of the searches that have stopped, which frees their lanes.
 pub simd fn Lanes.report(edit self, edit fits: [Fit]) {
+  if @stopped == 0 { return }
+
   var reviews = Reviews {}
-  for lane in 0..width {
-    reviews.set(lane, @searches.get(lane).review(@columns.counts[lane]))
-  }
+  for lane in 0..width { reviews.set(lane, @searches.get(lane).review(@counts[lane])) }
 
   rows.each_of(@stopped, lane => {
     fits[@owners[lane]] = @searches.get(lane).verdict(@steps[lane], reviews.get(lane))
   })
 
   @stopped = 0
-  @columns.narrow_to(@searching)
 }
 
-pub fn Lanes.is_full(self) -> Bool { (@searching | @stopped) == 0xff }
-
-// Moves a search from another's lane into a free one of these.
+// Moves a search from another's lane to one of these that isn't searching. Any result that was
+// waiting here goes the other way, to be reported with the other's.
 pub simd fn Lanes.adopt(edit self, edit other: Lanes, from: Lane) {
-  require not @is_full()
+  require @searching != 0xff
 
-  lane = (~(@searching | @stopped)).trailing_zeros()
+  lane = (~@searching).trailing_zeros()
+  leaving = @searches.get(lane)
   @searches.set(lane, other.searches.get(from))
-  @steps[lane] = other.steps[from]
-  @owners[lane] = other.owners[from]
-  @columns.copy_lane(lane, other.columns, from)
-  @searching |= rows.only(lane)
+  other.searches.set(from, leaving)
+  swap(edit @steps[lane], edit other.steps[from])
+  swap(edit @owners[lane], edit other.owners[from])
+  swap(edit @counts[lane], edit other.counts[from])
+
   other.searching &= ~rows.only(from)
+  other.stopped |= if rows.has(@stopped, lane) { rows.only(from) } else { 0 }
+  @stopped &= ~rows.only(lane)
+  @searching |= rows.only(lane)
+  @columns.copy_lane(lane, other.columns, from)
 }

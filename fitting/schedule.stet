@@ -25,22 +25,20 @@ pub fn fit(seedlings: [List<Measurement>], max_steps: Size, edit fits: [Fit]) {
       newcomers.step(max_steps)
     }
 
-    newcomers.report(edit fits)
-
     if stragglers.searching == 0 {
       swap(edit newcomers, edit stragglers)
     } else {
       rows.each_of(newcomers.searching, lane => {
-        free_a_lane(edit stragglers, max_steps, edit fits)
+        while stragglers.searching == 0xff { stragglers.step(max_steps) }
         stragglers.adopt(edit newcomers, lane)
       })
     }
+
+    newcomers.report(edit fits)
   }
 
-  while stragglers.searching != 0 {
-    stragglers.step(max_steps)
-    stragglers.report(edit fits)
-  }
+  while stragglers.searching != 0 { stragglers.step(max_steps) }
+  stragglers.report(edit fits)
 }
 
 // Starts loading a few of the next group's seedlings into the cache, to arrive during a step.
@@ -52,12 +50,6 @@ fn prefetch(seedlings: [List<Measurement>], edit fetched: Size, next: Size) {
     measurements = seedlings[index]
     for i in 0..min(measurements.size, 64) by 4 { measurements.prefetch(i) }
   }
-}
-
-fn free_a_lane(edit stragglers: Lanes, max_steps: Size, edit fits: [Fit]) {
-  if not stragglers.is_full() { return }
-  while stragglers.searching == 0xff { stragglers.step(max_steps) }
-  stragglers.report(edit fits)
 }
 
 // Gathers the next seedlings that are worth a search, and marks those that it passes over.
