@@ -22,21 +22,26 @@ pub type Columns {
 
 pub fn Columns.new() -> Columns { Columns {} }
 
-// Fills every lane from the seedling at its index. Each needs at least four measurements.
-pub inline fn Columns.fill(edit self, seedlings: [List<Measurement>], indexes: [Size; width]) {
-  sources = arrays.map(indexes, index => seedlings[index][..])
+// Fills each lane from its source, which needs at least four measurements. It passes `visit` each
+// slot's heights in turn, with zero for a seedling that has run out, since arithmetic on them can
+// overlap with the shuffles here.
+pub inline fn Columns.fill(edit self, sources: [[Measurement]; width], visit: fn(Row)) {
   for lane in 0..width { @counts[lane] = sources[lane].size }
   @narrow_to(0xff)
   @reserve(@longest + 3)
 
-  for first in 0..@longest by 4 {
-    // A seedling that has run out repeats its last four, so that its lane holds ordinary numbers.
+  even = @shortest / 4 * 4
+  heads = arrays.map(sources, source => source[..even])
+  for first in 0..even by 4 {
+    turned = transposed(arrays.map(heads, head => rows.four_at(head, first)))
+    @set_four(first, turned)
+    for i in 0..4 { visit(turned[2 * i + 1]) }
+  }
+
+  // A seedling that has run out repeats its last four, so that its lane holds ordinary numbers.
+  for first in even..@longest by 4 {
     fours = arrays.map(sources, source => rows.four_at(source, min(first, source.size - 4)))
-    turned = transposed(fours)
-    edit block = @slots[first..first + 4]
-    for i in 0..4 {
-      block[i] = Slot { day: turned[2 * i], height: turned[2 * i + 1] }
-    }
+    @set_four(first, transposed(fours))
   }
 
   // So if four doesn't divide its count, its last few are in the wrong slots.
@@ -46,6 +51,22 @@ pub inline fn Columns.fill(edit self, seedlings: [List<Measurement>], indexes: [
     }
 
     @last_days[lane] = source[source.size - 1].day
+  }
+
+  for i in even..@longest {
+    var heights = copy @slots[i].height
+    for lane in 0..width {
+      heights[lane] = if i < @counts[lane] { heights[lane] } else { 0.0 }
+    }
+
+    visit(heights)
+  }
+}
+
+inline fn Columns.set_four(edit self, first: Size, turned: [Row; width]) {
+  edit block = @slots[first..first + 4]
+  for i in 0..4 {
+    block[i] = Slot { day: turned[2 * i], height: turned[2 * i + 1] }
   }
 }
 
@@ -78,14 +99,6 @@ inline fn exchanged(a: Row, b: Row, size: Int) -> (Row, Row) {
   }
 
   (first, second)
-}
-
-// Replaces a lane's measurements with the same ones in another order.
-pub fn Columns.reorder(edit self, lane: Lane, measurements: [Measurement]) {
-  require measurements.size == @counts[lane] > 0
-
-  for i, m in measurements { @set(i, lane, m) }
-  @last_days[lane] = measurements[measurements.size - 1].day
 }
 
 // Copies a seedling from another's lane into one of these.

@@ -3,6 +3,10 @@ fn numbered(seedling: Int, count: Size) -> List<Measurement> {
   List.filled_by(count, i => Measurement { day: F64(100 * seedling + i), height: F64(-i - 1) })
 }
 
+fn sources(seedlings: [List<Measurement>], indexes: [Int; width]) -> [[Measurement]; width] {
+  arrays.map(indexes, index => seedlings[index][..])
+}
+
 fn Columns.column(self, lane: Lane) -> List<Measurement> {
   @slots[..@counts[lane]].map(slot => Measurement {
     day: slot.day[lane],
@@ -13,11 +17,16 @@ fn Columns.column(self, lane: Lane) -> List<Measurement> {
 test "each lane gets its own seedling, whatever their lengths" (extras: [u8; width]) {
   seedlings = List.filled_by(width, i => numbered(i, 4 + extras[i] % 14))
   var columns = Columns.new()
-  columns.fill(seedlings, [7, 6, 5, 4, 3, 2, 1, 0])
+  var visited = List<Row>()
+  columns.fill(sources(seedlings, [7, 6, 5, 4, 3, 2, 1, 0]), heights => visited.push(heights))
 
   for lane in 0..width {
     expect columns.column(lane) == seedlings[7 - lane]
     expect columns.last_days[lane] == seedlings[7 - lane].last()?.day
+
+    heights = seedlings[7 - lane].map(m => m.height)
+    padding = List.filled(columns.longest - heights.size, 0.0)
+    expect visited.map(row => row[lane]) == heights + padding
   }
 
   expect columns.shortest == seedlings.map(seedling => seedling.size).min()
@@ -27,8 +36,8 @@ test "each lane gets its own seedling, whatever their lengths" (extras: [u8; wid
 test "a seedling that moves in leaves its neighbors alone" {
   seedlings = [numbered(0, 9), numbered(1, each(4, 30))]
   var home = Columns.new(), other = Columns.new()
-  home.fill(seedlings, [0; width])
-  other.fill(seedlings, [0, 0, 1, 0, 0, 0, 0, 0])
+  home.fill(sources(seedlings, [0; width]), _ => {})
+  other.fill(sources(seedlings, [0, 0, 1, 0, 0, 0, 0, 0]), _ => {})
   home.copy_lane(5, other, 2)
 
   for lane in 0..width { expect home.column(lane) == seedlings[Int(lane == 5)] }

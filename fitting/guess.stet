@@ -6,17 +6,33 @@
 // the guess.
 
 import ./columns { Columns }
-import ./rows { Curves, Lane, Row, width, zeros }
+import ./rows { Curves, Row, width, zeros }
 
 type Ranks = [Int; width]
 
 // Sums over each lane's heights. The moment weighs each height by its rank.
-type Tally { peak: Row = zeros, total: Row = zeros, squares: Row = zeros, moment: Row = zeros }
+pub data Tally {
+  peak: Row = zeros,
+  total: Row = zeros,
+  squares: Row = zeros,
+  moment: Row = zeros,
+  next_rank: Row = zeros,
+}
+
+// Adds each lane's next height. A zero changes none of the sums.
+pub inline fn Tally.add(edit self, heights: Row) {
+  for lane in 0..width {
+    height = heights[lane]
+    @peak[lane] = if height > @peak[lane] { height } else { @peak[lane] }
+    @total[lane] += height
+    @squares[lane] += height * height
+    @moment[lane] += height * @next_rank[lane]
+    @next_rank[lane] += 1.0
+  }
+}
 
 // Every lane has to hold a seedling that wasn't refused.
-pub inline fn curves(columns: Columns) -> Curves {
-  tally = tally_of(columns)
-
+pub inline fn curves(columns: Columns, tally: Tally) -> Curves {
   // Growth is measured between the ranks `early` and `late`, and `middle` comes after `before`.
   var sign = zeros, middle = zeros, span = zeros
   var early: Ranks = [0; width], late: Ranks = [0; width], before: Ranks = [0; width]
@@ -63,34 +79,6 @@ pub inline fn curves(columns: Columns) -> Curves {
   }
 
   guesses
-}
-
-inline fn tally_of(columns: Columns) -> Tally {
-  var tally = Tally {}, rank = zeros
-  for slot in columns.slots[..columns.shortest] {
-    for lane in 0..width {
-      tally.add(lane, slot.height[lane], rank[lane])
-      rank[lane] += 1.0
-    }
-  }
-
-  // A height of zero changes none of the sums.
-  for i in columns.shortest..columns.longest {
-    heights = columns.slots[i].height
-    for lane in 0..width {
-      tally.add(lane, if i < columns.counts[lane] { heights[lane] } else { 0.0 }, rank[lane])
-      rank[lane] += 1.0
-    }
-  }
-
-  tally
-}
-
-inline fn Tally.add(edit self, lane: Lane, height: F64, rank: F64) {
-  @peak[lane] = if height > @peak[lane] { height } else { @peak[lane] }
-  @total[lane] += height
-  @squares[lane] += height * height
-  @moment[lane] += height * rank
 }
 
 // A NaN stays a NaN.

@@ -4,10 +4,10 @@ fn on_curve(curve: Curve, days: [F64]) -> List<Measurement> {
   days.map(day => Measurement { day, height: curve.height_at(day) })
 }
 
-fn guess(take measurements: List<Measurement>) -> Curve {
-  var columns = Columns.new()
-  columns.fill([measurements], [0; width])
-  curves(columns).get(0)
+fn guess(measurements: [Measurement]) -> Curve {
+  var columns = Columns.new(), tally = Tally {}
+  columns.fill([measurements; width], heights => tally.add(heights))
+  curves(columns, tally).get(0)
 }
 
 test "the guess is near the truth, rising or falling, even with a day that's far away" {

@@ -1,6 +1,7 @@
 // Runs eight searches side by side, one in each lane of a vector. No value ever passes between
 // lanes.
 
+import arrays
 import ../seedlings { Fit, Measurement }
 import ./columns { Columns }
 import ./equations { Equations }
@@ -34,7 +35,7 @@ pub simd fn Lanes.begin(
   edit self,
   seedlings: [List<Measurement>],
   group: Group,
-  edit sorted: List<Measurement>,
+  edit sorted: [List<Measurement>; width],
 ) {
   require group.size > 0, @searching == 0, @stopped == 0
 
@@ -43,13 +44,13 @@ pub simd fn Lanes.begin(
     @owners[lane] = if lane < group.size { group.indexes[lane] } else { group.indexes[0] }
   }
 
-  @columns.fill(seedlings, @owners)
-  rows.each_of(group.out_of_order, lane => {
-    order.sort(seedlings[@owners[lane]], edit sorted)
-    @columns.reorder(lane, sorted)
-  })
+  rows.each_of(group.out_of_order, lane => order.sort(seedlings[@owners[lane]], edit sorted[lane]))
+  var sources = arrays.map(@owners, owner => seedlings[owner][..])
+  rows.each_of(group.out_of_order, lane => { sources[lane] = sorted[lane][..] })
 
-  guesses = guess.curves(@columns)
+  var tally = guess.Tally {}
+  @columns.fill(sources, heights => tally.add(heights))
+  guesses = guess.curves(@columns, tally)
   for lane in 0..width { @searches.set(lane, search.begin(guesses.get(lane))) }
   @steps = [0; width]
   @counts = @columns.counts

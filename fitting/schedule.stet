@@ -13,7 +13,7 @@ import ./start
 pub fn fit(seedlings: [List<Measurement>], max_steps: Size, edit fits: [Fit]) {
   require fits.size == seedlings.size
 
-  var newcomers = Lanes.new(), stragglers = Lanes.new(), sorted = List<Measurement>()
+  var newcomers = Lanes.new(), stragglers = Lanes.new(), sorted = [List<Measurement>(); width]
   var next: Size = 0, fetched: Size = 0
   loop {
     group = next_group(seedlings, edit next, edit fits)
