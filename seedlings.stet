@@ -54,17 +54,31 @@ pub fn Fit.attempt(self) -> Attempt? {
   }
 }
 
-// Most lanes idle while a job's last few seedlings finish, so a job has to be long enough to hide
-// that.
-const seedlings_per_job = 1024
+// Most lanes idle while a job's last few seedlings finish, so the fewer jobs the better, as long as
+// they divide evenly among the cores. Past the largest size, there's little idling left to save.
+const preferred_jobs = 24
+const smallest_job = 512
+const largest_job = 4096
+
+// This holds each fit's place until it's overwritten. It's all zero bytes, which are the quickest
+// to fill a list with.
+const blank = Fit.settled(
+  Attempt {
+    curve: Curve { final_height: 0.0, rate: 0.0, midpoint: 0.0 },
+    squared_error: 0.0,
+    steps: 0,
+  },
+  StandardErrors { final_height: 0.0, rate: 0.0, midpoint: 0.0 },
+)
 
 // Fits a curve to each seedling's measurements by least squares, and returns the fits in the same
 // order. Seedlings needn't share their days, and the days needn't be sorted.
 pub fn fit(seedlings: [List<Measurement>], max_steps: Size = 100) -> List<Fit> {
   tested claim same as plain.fit
 
-  var fits = List.filled(seedlings.size, Fit.too_little_data)  // Each of these is overwritten.
-  fits.parallel_chunks(seedlings_per_job, (first, edit chunk) => {
+  var fits = List.filled(seedlings.size, blank)
+  job_size = seedlings.size.ceil_div(preferred_jobs).clamp(smallest_job, largest_job)
+  fits.parallel_chunks(job_size, (first, edit chunk) => {
     schedule.fit(seedlings[first..first + chunk.size], max_steps, edit chunk)
   })
 

@@ -91,7 +91,7 @@ test "heights that show no S-shaped growth get no error bars" {
 expect fit([]) == []
 
 test "fits stay in order when the seedlings are shared out among cores" {
-  count = seedlings_per_job + each(0, 1, seedlings_per_job + 3)
+  count = 2 * smallest_job + each(0, 1, 2 * smallest_job + 3)
   fits = fit(List.filled_by(count, i => {
     truth = Curve { final_height: F64(i + 1), rate: 1.0, midpoint: 2.0 }
     daily(List.filled_by(5, day => truth.height_at(F64(day))))
