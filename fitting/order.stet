@@ -3,8 +3,8 @@
 import ../seedlings { Measurement }
 import ./rows { width, zeros }
 
-// Counting compares every pair of days, so beyond about this many it's slower than merging.
-const most_to_count = 255
+// Counting compares every pair of days, so beyond about this many it can be slower than merging.
+const most_to_count = 128
 
 // Replaces `sorted` with the measurements in order. Those of the same day keep their order, as they
 // do in a list that needs no sorting. The days have to be numbers.
