@@ -9,6 +9,9 @@ import ./lanes { Group, Lanes }
 import ./rows { width }
 import ./start
 
+// A group that needs more than this is unlikely to stop together, and would leave lanes idle.
+const most_steps_together = 8
+
 // Writes each seedling's fit at the same index.
 pub fn fit(seedlings: [List<Measurement>], max_steps: Size, edit fits: [Fit]) {
   require fits.size == seedlings.size
@@ -20,11 +23,13 @@ pub fn fit(seedlings: [List<Measurement>], max_steps: Size, edit fits: [Fit]) {
     if group.size == 0 { break }
 
     newcomers.begin(seedlings, group, edit sorted)
-    while newcomers.searching.count_ones() > width / 2 {
+    for _ in 0..most_steps_together {
+      if newcomers.searching.count_ones() <= width / 2 { break }
       prefetch(seedlings, edit fetched, next)
       newcomers.step(max_steps)
     }
 
+    // Moving in with nobody needs no copy, which matters for a seedling that's very long.
     if stragglers.searching == 0 {
       swap(edit newcomers, edit stragglers)
     } else {
@@ -41,14 +46,14 @@ pub fn fit(seedlings: [List<Measurement>], max_steps: Size, edit fits: [Fit]) {
   stragglers.report(edit fits)
 }
 
-// Starts loading a few of the next group's seedlings into the cache, to arrive during a step.
-// Asking for more at once would stall the processor, which also follows a long seedling by itself.
+// Starts loading a few of the next group's seedlings into the cache, to arrive during a step. The
+// processor can't ask for many lines at once, and it follows a long seedling by itself.
 fn prefetch(seedlings: [List<Measurement>], edit fetched: Size, next: Size) {
   from = max(fetched, next)
   fetched = min(min(from + 3, next + 2 * width), seedlings.size)
   for index in from..fetched {
     measurements = seedlings[index]
-    for i in 0..min(measurements.size, 64) by 4 { measurements.prefetch(i) }
+    for i in 0..min(measurements.size, 64) by 4 { measurements.prefetch(i) }  // Four fill a line.
   }
 }
 
