@@ -30,7 +30,7 @@ fn agree(fits: [Fit], expected: [Fit]) -> Bool {
 }
 
 fn main() -> u8 {
-  season = made_up.season(2027, 50_000)
+  season = made_up.untidy_season(2027, 50_000)
   (expected, plain_time) = timed(() => plain.fit(season, 100))
   (fits, time) = timed(() => seedlings.fit(season))
   Console.print("{season.size} seedlings: {time} in lanes, {plain_time} one at a time")
@@ -39,10 +39,11 @@ fn main() -> u8 {
   // numbers.
   var rng = random.new(1)
   awkward = List.filled_by(50_000, _ => made_up.any_seedling(edit rng))
+  tidy = made_up.season(2027, 50_000)
 
-  if agree(fits, expected) and agree(seedlings.fit(awkward), plain.fit(awkward, 100)) {
-    0
-  } else {
-    1
-  }
+  is_same = agree(fits, expected)
+    and agree(seedlings.fit(tidy), plain.fit(tidy, 100))
+    and [0, 3, 100].all(limit => agree(seedlings.fit(awkward, limit), plain.fit(awkward, limit)))
+
+  if is_same { 0 } else { 1 }
 }

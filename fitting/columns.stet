@@ -4,7 +4,8 @@ import arrays
 import ../seedlings { Measurement }
 import ./rows { Lane, LaneSet, Row, width, zeros }
 
-const most: Size = 1 << 56
+// No list is longer.
+const largest_size: Size = 1 << 56
 
 // One measurement from each lane's seedling.
 pub data Slot { day: Row = zeros, height: Row = zeros }
@@ -16,7 +17,7 @@ pub type Columns {
   pub readonly last_days: Row = zeros,
 
   // These cover the counts of all the lanes that are in use.
-  pub readonly shortest: Size = most,
+  pub readonly shortest: Size = largest_size,
   pub readonly longest: Size = 0,
 }
 
@@ -28,7 +29,7 @@ pub fn Columns.new() -> Columns { Columns {} }
 pub inline fn Columns.fill(edit self, sources: [[Measurement]; width], visit: fn(Row)) {
   for lane in 0..width { @counts[lane] = sources[lane].size }
   @narrow_to(0xff)
-  @reserve(@longest + 3)
+  @reserve(@longest + 3)  // Slots are written four at a time.
 
   even = @shortest / 4 * 4
   heads = arrays.map(sources, source => source[..even])
@@ -63,6 +64,7 @@ pub inline fn Columns.fill(edit self, sources: [[Measurement]; width], visit: fn
   }
 }
 
+// The rows are the days and the heights of four slots, in turn.
 inline fn Columns.set_four(edit self, first: Size, turned: [Row; width]) {
   edit block = @slots[first..first + 4]
   for i in 0..4 {
@@ -119,10 +121,10 @@ pub inline fn Columns.copy_lane(edit self, lane: Lane, other: Columns, other_lan
 
 // Says which lanes are in use, so that no time is spent on the others' measurements.
 pub inline fn Columns.narrow_to(edit self, lanes: LaneSet) {
-  var longest: Size = 0, shortest: Size = most
+  var longest: Size = 0, shortest: Size = largest_size
   for lane in 0..width {
     longest = max(longest, if rows.has(lanes, lane) { @counts[lane] } else { 0 })
-    shortest = min(shortest, if rows.has(lanes, lane) { @counts[lane] } else { most })
+    shortest = min(shortest, if rows.has(lanes, lane) { @counts[lane] } else { largest_size })
   }
 
   (@shortest, @longest) = (shortest, longest)

@@ -15,7 +15,7 @@ import ./sums
 pub data Group {
   indexes: [Size; width] = [0; width],
   size: Int where 0 <= it <= width = 0,
-  out_of_order: LaneSet = 0,
+  out_of_order: LaneSet = 0,  // These have to be sorted.
 }
 
 pub type Lanes {

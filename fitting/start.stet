@@ -3,10 +3,24 @@
 import ../seedlings { Fit, Measurement }
 import ./rows { LaneSet, Row, width, zeros }
 
+// Error bars need at least four measurements, on at least three different days.
+spec fn is_enough(measurements: [Measurement]) -> Bool {
+  measurements.size >= 4 and any first in measurements {
+    any second in measurements {
+      any third in measurements {
+        first.day != second.day and first.day != third.day and second.day != third.day
+      }
+    }
+  }
+}
+
 // What one quick pass shows. A seedling that isn't `doubtful` has no `refusal`.
 pub type Glance = in_order | out_of_order | doubtful
 
 pub simd fn glance(measurements: [Measurement]) -> Glance {
+  claim result is :doubtful or is_enough(measurements)
+  claim result is :doubtful or any m in measurements { m.height > 0.0 }
+
   if measurements.size < 5 { return :doubtful }
 
   // Three measurements are usually enough to show three days, and a height above zero.
@@ -38,13 +52,7 @@ pub simd fn glance(measurements: [Measurement]) -> Glance {
 // The mark for a seedling that isn't worth a search, or none if it is.
 pub fn refusal(measurements: [Measurement]) -> Fit? {
   spec are_numbers = every m in measurements { m.day.is_finite() and m.height.is_finite() }
-  spec are_enough = measurements.size >= 4 and any first in measurements {
-    any second in measurements {
-      any third in measurements {
-        first.day != second.day and first.day != third.day and second.day != third.day
-      }
-    }
-  }
+  spec are_enough = is_enough(measurements)
 
   claim (result is some(:not_finite(_))) == not are_numbers
   claim (result is some(:too_little_data)) == (are_numbers and not are_enough)
