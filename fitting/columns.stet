@@ -1,6 +1,5 @@
 // Eight seedlings' measurements, laid out with a column for each lane.
 
-import arrays
 import ../seedlings { Measurement }
 import ./rows { Lane, LaneSet, Row, width, zeros }
 
@@ -32,16 +31,16 @@ pub inline fn Columns.fill(edit self, sources: [[Measurement]; width], visit: fn
   @reserve(@longest + 3)  // Slots are written four at a time.
 
   even = @shortest / 4 * 4
-  heads = arrays.map(sources, source => source[..even])
+  heads = rows.by_lane(lane => sources[lane][..even])
   for first in 0..even by 4 {
-    turned = transposed(arrays.map(heads, head => rows.four_at(head, first)))
+    turned = transposed(rows.by_lane(lane => rows.four_at(heads[lane], first)))
     @set_four(first, turned)
     for i in 0..4 { visit(turned[2 * i + 1]) }
   }
 
   // A seedling that has run out repeats its last four, so that its lane holds ordinary numbers.
   for first in even..@longest by 4 {
-    fours = arrays.map(sources, source => rows.four_at(source, min(first, source.size - 4)))
+    fours = rows.by_lane(lane => rows.four_at(sources[lane], min(first, sources[lane].size - 4)))
     @set_four(first, transposed(fours))
   }
 

@@ -4,7 +4,7 @@ fn numbered(seedling: Int, count: Size) -> List<Measurement> {
 }
 
 fn sources(seedlings: [List<Measurement>], indexes: [Int; width]) -> [[Measurement]; width] {
-  arrays.map(indexes, index => seedlings[index][..])
+  rows.by_lane(lane => seedlings[indexes[lane]][..])
 }
 
 fn Columns.column(self, lane: Lane) -> List<Measurement> {

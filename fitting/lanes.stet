@@ -1,7 +1,6 @@
 // Runs eight searches side by side, one in each lane of a vector. No value ever passes between
 // lanes.
 
-import arrays
 import ../seedlings { Fit, Measurement }
 import ./columns { Columns }
 import ./equations { Equations }
@@ -45,7 +44,7 @@ pub simd fn Lanes.begin(
   }
 
   rows.each_of(group.out_of_order, lane => order.sort(seedlings[@owners[lane]], edit sorted[lane]))
-  var sources = arrays.map(@owners, owner => seedlings[owner][..])
+  var sources = rows.by_lane(lane => seedlings[@owners[lane]][..])
   rows.each_of(group.out_of_order, lane => { sources[lane] = sorted[lane][..] })
 
   var tally = guess.Tally {}

@@ -14,6 +14,10 @@ pub type Row = [F64; width]
 
 pub const zeros: Row = [0.0; width]
 
+pub inline fn by_lane<T: Any>(item: fn(Lane) -> T) -> [T; width] {
+  [item(0), item(1), item(2), item(3), item(4), item(5), item(6), item(7)]
+}
+
 // A set of lanes, with a bit for each.
 pub type LaneSet = u8
 
