@@ -32,4 +32,5 @@
   then only through rounding and the starting guess.
 - Heights whose squares overflow or vanish (beyond about 1e154, or under about 1e-158) come back
   undetermined or unsettled, and the curve that comes with such a mark may hold a NaN.
-- Each core needs about 256 bytes of scratch space for each measurement of its longest seedling.
+- Each core needs 128 to 256 bytes of scratch space for each measurement of its longest seedling, and
+  up to 128 more if seedlings that long are out of order.

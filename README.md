@@ -54,17 +54,21 @@ The error bars are the usual linearized ones. They take the noise from the seedl
 and assume that it's independent and about the same size on every day. A settled fit can still have
 wide ones, so look at them.
 
-## The demo and the benchmark
-Both make up 50,000 seedlings with 40 measurements each, of which one in twenty has a mishap.
+## The demo and the benchmarks
+Each makes up 50,000 seedlings with 40 measurements each, of which one in twenty has a mishap. In the
+benchmarks, one in five has also missed a few measurements, and one in ten has them shuffled.
 
     stet build demo/main.stet -o tmp/demo && tmp/demo      # a few fits, and a tally of them all
     stet build bench/main.stet -o tmp/bench && tmp/bench   # times it against the plain version
+    stet build bench/load.stet -o tmp/load && tmp/load     # times 500 calls
 
-| On a Xeon server | One core | Four cores |
+| One call on a quiet Xeon server | One core | Four cores |
 |-|-:|-:|
-| Lanes, with AVX-512 | 21 ms | 6 ms |
+| Lanes, with AVX-512 | 17 ms | 4.3 ms |
 | Lanes, with AVX2 | 29 ms | 8 ms |
-| The plain version | 70 ms | |
+| The plain version | 75 ms | |
+
+The results take 72 bytes for each seedling. A batch of over 512 seedlings is shared among the cores.
 
 ## What's proved
 These are about the code for one seedling, which every lane runs.
@@ -72,23 +76,31 @@ These are about the code for one seedling, which every lane runs.
   best curve and its error as they were. The result holds that curve and that error.
 - A search gets error bars only if it met the stopping rule, on a curve that grows, and they're finite.
 - A seedling whose measurements are finite is refused for too little data exactly when it has fewer
-  than four, or fewer than three different days.
+  than four, or fewer than three different days. The quick screen that spares most seedlings that
+  check never passes such a seedling, or one with no height above zero.
 
 ## What's only tested
 - Every result is the same, bit for bit, as that of the plain version in fitting/plain.stet, in any
-  batch and any order. That's the check on moving seedlings into and out of lanes.
-  test/full_season.sh runs it on the real vector instructions, with 100,000 seedlings.
+  batch and any order. That's the check on how the proved parts are joined, on moving seedlings and
+  results between lanes, on sorting, and on the quick screen's search for NaNs and disorder.
+  test/full_season.sh runs it on the real vector instructions, with 150,000 seedlings.
 - The arithmetic is right: the exponential, the squared error, the Cholesky solve, and that the
   stopping rule means a minimum. Fits match NIST's certified values for its Rat42 data, and the truth
   is within one standard error about two times in three.
-- No input makes it panic or hang. A few indexes and counts are checked at run time.
+- No input makes it panic or hang. Some indexes and counts are checked at run time.
 
 ## The code
 | In fitting/ | What it does |
 |-|-|
-| start.stet | Screens a seedling, sorts it and guesses its curve |
+| schedule.stet | Decides which seedlings share a vector: eight newcomers, or eight stragglers |
+| start.stet | Screens a seedling |
+| order.stet | Sorts one that's out of order |
+| columns.stet | Lays out eight seedlings' measurements, with a column for each lane |
+| guess.stet | Guesses their curves |
+| lanes.stet | Runs eight searches side by side |
+| sums.stet | Adds up their equations, which takes most of the time |
+| rows.stet | Moves one lane's numbers into vectors and out |
 | logistic.stet | The curve and its exponential, in plain arithmetic |
 | equations.stet | The normal equations and their Cholesky solve |
 | search.stet | Damping, accepting a step, stopping and marking the result |
-| lanes.stet | Runs those side by side |
 | plain.stet | The same arithmetic, written separately for one seedling at a time |
