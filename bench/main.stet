@@ -1,9 +1,10 @@
 // Fits a whole season with both versions, checks that every result is the same, and times them.
 
 import random
-import seedlings { Fit }
+import seedlings { Fit, Measurement }
 import ../demo/made_up
 import ../fitting/plain
+import ./exact
 
 // Returns the fits, and the best time of several runs.
 fn timed(run: fn() -> List<Fit>) -> (List<Fit>, Duration) {
@@ -17,16 +18,30 @@ fn timed(run: fn() -> List<Fit>) -> (List<Fit>, Duration) {
   (fits, best)
 }
 
-// It compares their text, which gives every float exactly, and finds a NaN equal to itself.
 fn agree(fits: [Fit], expected: [Fit]) -> Bool {
   for index, fit in expected {
-    if "{fits[index]}" != "{fit}" {
+    if exact.fingerprint(fits[index]) != exact.fingerprint(fit) {
       Log.line("seedling {index} differs from the plain version")
       return false
     }
   }
 
   fits.size == expected.size
+}
+
+// Ordinary seedlings, mixed with several of each size up to 300 and a few that are very long.
+fn all_sizes(edit rng: random.Rng) -> List<List<Measurement>> {
+  var batch = made_up.untidy_season(1, 3000)
+  for size in 0..=300 {
+    for _ in 0..8 { batch.push(made_up.any_of_size(edit rng, size)) }
+  }
+
+  for size in [1023, 4096, 20_001, 70_002] {
+    for _ in 0..6 { batch.push(made_up.any_of_size(edit rng, size)) }
+  }
+
+  rng.shuffle(edit batch)
+  batch
 }
 
 fn main() -> u8 {
@@ -40,10 +55,12 @@ fn main() -> u8 {
   var rng = random.new(1)
   awkward = List.filled_by(50_000, _ => made_up.any_seedling(edit rng))
   tidy = made_up.season(2027, 50_000)
+  uneven = all_sizes(edit rng)
 
   is_same = agree(fits, expected)
     and agree(seedlings.fit(tidy), plain.fit(tidy, 100))
     and [0, 3, 100].all(limit => agree(seedlings.fit(awkward, limit), plain.fit(awkward, limit)))
+    and [0, 3, 100].all(limit => agree(seedlings.fit(uneven, limit), plain.fit(uneven, limit)))
 
   if is_same { 0 } else { 1 }
 }

@@ -87,20 +87,45 @@ const odd_numbers = [
   F64.min_value(),
 ]
 
-// A seedling of any length, which may be healthy, spoiled, shuffled or absurd.
+// A seedling of up to 140 measurements, which may be healthy, spoiled, shuffled or absurd.
 pub fn any_seedling(edit rng: random.Rng) -> List<Measurement> {
+  // The way of sorting changes after 128.
+  if rng.chance(0.05) {
+    size = 117 + rng.below(24)
+    return any_of_size(edit rng, size)
+  }
+
   truth = curve(edit rng)
   var measurements = measure(edit rng, truth, [0.0, 2.0, 30.0][rng.below(3)])
   if rng.chance(0.3) { spoil(edit rng, edit measurements) }
   if rng.chance(0.2) { measurements.append(measure(edit rng, truth, 2.0)) }
   if rng.chance(0.3) { rng.shuffle(edit measurements) }
   if rng.chance(0.3) { measurements.truncate(rng.below(12)) }
+  add_oddities(edit rng, edit measurements)
+  measurements
+}
 
+// A seedling that was measured many times a day. It may be in order, shuffled or absurd, and its
+// days may be whole numbers, so that many of them tie.
+pub fn any_of_size(edit rng: random.Rng, size: Size) -> List<Measurement> {
+  truth = curve(edit rng)
+  has_whole_days = rng.chance(0.3)
+  var measurements = List.filled_by(size, number => {
+    time = F64(days_in_season) * F64(number) / F64(size)
+    day = if has_whole_days { time.floor() } else { time }
+    Measurement { day, height: truth.height_at(day) + 2.0 * rng.normal() }
+  })
+
+  if rng.chance(0.6) { rng.shuffle(edit measurements) }
+  add_oddities(edit rng, edit measurements)
+  measurements
+}
+
+// Replaces none, a few or all of the numbers with odd ones.
+fn add_oddities(edit rng: random.Rng, edit measurements: [Measurement]) {
   oddness = [0.0, 0.0, 0.05, 1.0][rng.below(4)]
   for edit m in measurements {
     if rng.chance(oddness) { m.day = odd_numbers[rng.below(odd_numbers.size)] }
     if rng.chance(oddness) { m.height = odd_numbers[rng.below(odd_numbers.size)] }
   }
-
-  measurements
 }

@@ -1,6 +1,6 @@
 #!/bin/sh
 # The tests run vector code a lane at a time. This runs the real instructions, in both widths, and
-# fails if any of 250,000 fits differs from the plain version's.
+# fails if any of over 250,000 fits differs from the plain version's.
 set -e
 
 stet build bench/main.stet -o tmp/bench

@@ -2,12 +2,11 @@
 
 import random
 import seedlings { Fit, Measurement }
+import ../bench/exact
 import ../demo/made_up
 import ../fitting/plain
 
-// A float's text gives it exactly. Unlike `==`, this tells 0 from -0, and finds a NaN equal to
-// itself.
-fn exactly(fits: [Fit]) -> List<Text> { fits.map(fit => "{fit}") }
+fn exactly(fits: [Fit]) -> List<Text> { fits.map(exact.fingerprint) }
 
 test "any batch gets the plain version's fits" (seed: u32, count: u8, max_steps: u8) {
   var rng = random.new(seed)
@@ -41,4 +40,11 @@ test "an untidy season gets the plain version's fits, though stragglers pile up"
   var rng = random.new(5), season = made_up.untidy_season(5, 200)
   for edit measurements in season[100..160] { made_up.spoil(edit rng, edit measurements) }
   expect exactly(seedlings.fit(season)) == exactly(plain.fit(season, 100))
+}
+
+test "a long seedling among short ones changes no fit, whether it comes early or late" {
+  size = each(128, 129, 1001)
+  var rng = random.new(size), batch = made_up.untidy_season(6, 24)
+  batch[each(0, 11, 23)] = made_up.any_of_size(edit rng, size)
+  expect exactly(seedlings.fit(batch, 20)) == exactly(plain.fit(batch, 20))
 }
