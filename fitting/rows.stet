@@ -34,8 +34,12 @@ pub inline fn each_of(lanes: LaneSet, visit: fn(Lane)) {
 }
 
 pub inline fn lanes_where(is_member: fn(Lane) -> Bool) -> LaneSet {
+  claim every lane in 0..width { has(result, lane) == is_member(lane) }
+
   var lanes: LaneSet = 0
   for lane in 0..width {
+    invariant every k in 0..width { has(lanes, k) == (k < lane and is_member(k)) }
+
     lanes |= if is_member(lane) { only(lane) } else { 0 }
   }
 
@@ -45,6 +49,10 @@ pub inline fn lanes_where(is_member: fn(Lane) -> Bool) -> LaneSet {
 // Four measurements as they lie in memory, with their days in the even lanes.
 pub inline fn four_at(measurements: [Measurement], first: Size) -> Row {
   require first + 4 <= measurements.size
+  claim every i in 0..4 {
+    identical(result[2 * i], measurements[first + i].day)
+      and identical(result[2 * i + 1], measurements[first + i].height)
+  }
 
   var row = zeros
   for k in 0..width {

@@ -1,0 +1,44 @@
+// What becomes of one seedling, in terms that claims can use. None of this is compiled.
+
+import ../seedlings { Fit, Measurement }
+
+// No list is longer, though one in a proof may be.
+pub const longest_list = 1 << 48
+
+pub spec fn is_number(m: Measurement) -> Bool { m.day.is_finite() and m.height.is_finite() }
+
+pub spec fn are_numbers(measurements: [Measurement]) -> Bool {
+  every m in measurements { is_number(m) }
+}
+
+// Error bars need at least four measurements, on at least three different days.
+pub spec fn is_enough(measurements: [Measurement]) -> Bool {
+  measurements.size >= 4 and any first in measurements {
+    any second in measurements {
+      any third in measurements {
+        first.day != second.day and first.day != third.day and second.day != third.day
+      }
+    }
+  }
+}
+
+pub spec fn has_emerged(measurements: [Measurement]) -> Bool {
+  any m in measurements { m.height > 0.0 }
+}
+
+// The mark for a seedling that isn't worth a search, or none if it is.
+pub spec fn refusal(measurements: [Measurement]) -> Fit? {
+  opaque
+
+  require measurements.size <= longest_list
+
+  claim if result is none { measurements.size >= 4 and are_numbers(measurements) }
+
+  if measurements.find_where(m => not is_number(m)) is some(index) { return :not_finite(index) }
+  if not is_enough(measurements) { return :too_little_data }
+  if has_emerged(measurements) { none } else { :never_emerged }
+}
+
+pub spec fn is_in_order(measurements: [Measurement]) -> Bool {
+  every i in 1..measurements.size { not (measurements[i].day < measurements[i - 1].day) }
+}
