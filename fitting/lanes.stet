@@ -5,6 +5,7 @@ import ../seedlings { Fit, Measurement }
 import ./columns { Columns }
 import ./equations { Equations }
 import ./guess
+import ./model
 import ./order
 import ./rows { Lane, LaneSet, Reviews, Searches, sums_in, width }
 import ./search
@@ -15,6 +16,15 @@ pub data Group {
   indexes: [Size; width] = [0; width],
   size: Int where 0 <= it <= width = 0,
   out_of_order: LaneSet = 0,  // These have to be sorted.
+}
+
+pub spec fn Group.is_screened(self, seedlings: [List<Measurement>]) -> Bool {
+  every lane in 0..@size {
+    seedlings.get(@indexes[lane]) is some(measurements)
+      and measurements.size <= model.longest_list
+      and model.refusal(measurements) is none
+      and (rows.has(@out_of_order, lane) or model.is_in_order(measurements))
+  }
 }
 
 pub type Lanes {
@@ -37,6 +47,7 @@ pub simd fn Lanes.begin(
   edit sorted: [List<Measurement>; width],
 ) {
   require group.size > 0, @searching == 0, @stopped == 0
+  proved require group.is_screened(seedlings)
 
   // Spare lanes repeat the first seedling, but don't search.
   for lane in 0..width {

@@ -42,3 +42,16 @@ pub spec fn refusal(measurements: [Measurement]) -> Fit? {
 pub spec fn is_in_order(measurements: [Measurement]) -> Bool {
   every i in 1..measurements.size { not (measurements[i].day < measurements[i - 1].day) }
 }
+
+pub spec fn is_earlier(a: Measurement, b: Measurement) -> Bool { a.day < b.day }
+
+// The measurements in order of day. Those of the same day keep their order.
+pub spec fn by_day(measurements: [Measurement]) -> [Measurement] {
+  opaque
+
+  require measurements.size <= longest_list
+  claim result.size == measurements.size
+  claim if are_numbers(measurements) { are_numbers(result) and result.sorted(is_earlier) }
+
+  measurements.sorted_by(m => m.day)
+}

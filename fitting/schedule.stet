@@ -59,8 +59,12 @@ fn prefetch(seedlings: [List<Measurement>], edit fetched: Size, next: Size) {
 
 // Gathers the next seedlings that are worth a search, and marks those that it passes over.
 simd fn next_group(seedlings: [List<Measurement>], edit next: Size, edit fits: [Fit]) -> Group {
+  claim result.is_screened(seedlings)
+
   var group = Group {}
   while group.size < width and next < seedlings.size {
+    invariant group.is_screened(seedlings)
+
     index = next
     next += 1
 
