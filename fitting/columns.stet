@@ -1,7 +1,9 @@
 // Eight seedlings' measurements, laid out with a column for each lane.
 
 import ../seedlings { Measurement }
-import ./rows { Lane, LaneSet, Row, width, zeros }
+import ./model
+import ./rows { Lane, LaneSet, Row, Sources, width, zeros }
+import ./tallies { Tally }
 
 // No list is longer.
 const largest_size: Size = 1 << 56
@@ -22,56 +24,198 @@ pub type Columns {
 
 pub fn Columns.new() -> Columns { Columns {} }
 
-// Fills each lane from its source, which needs at least four measurements. It passes `visit` each
-// slot's heights in turn, with zero for a seedling that has run out, since arithmetic on them can
-// overlap with the shuffles here.
-pub inline fn Columns.fill(edit self, sources: [[Measurement]; width], visit: fn(Row)) {
+pub spec fn Slot.get(self, lane: Lane) -> Measurement {
+  Measurement { day: @day[lane], height: @height[lane] }
+}
+
+// The measurements in a lane.
+pub spec fn Columns.seedling(self, lane: Lane) -> [Measurement] {
+  column(@slots, lane, min(@counts[lane], @slots.size))
+}
+
+pub spec fn column(slots: [Slot], lane: Lane, count: Int) -> [Measurement] {
+  opaque
+
+  require 0 <= count <= slots.size
+  claim result.size == count and every i in 0..count { identical(result[i], slots[i].get(lane)) }
+
+  slots[..count].map(slot => slot.get(lane))
+}
+
+// Whether a lane holds a whole seedling, and is one of those in use.
+pub spec fn Columns.covers(self, lane: Lane) -> Bool {
+  count = @counts[lane]
+  count >= 4
+    and @shortest <= count <= @longest <= @slots.size <= model.longest_list
+    and identical(@last_days[lane], @slots[count - 1].day[lane])
+}
+
+// Whether a lane has the first `count` of a source's measurements.
+spec fn has_copied(slots: [Slot], lane: Lane, source: [Measurement], count: Int) -> Bool {
+  count <= slots.size
+    and count <= source.size
+    and every i in 0..count { identical(slots[i].get(lane), source[i]) }
+}
+
+// Fills each lane from its source. It tallies their heights too, since that arithmetic can overlap
+// with the shuffles here.
+pub inline fn Columns.fill(edit self, sources: Sources) -> Tally {
+  proved require every lane in 0..width { sources[lane].size >= 4 }
+  claim every lane in 0..width { @covers(lane) and identical(@seedling(lane), sources[lane]) }
+  claim result.is_of(sources, @longest)
+
   for lane in 0..width { @counts[lane] = sources[lane].size }
   @narrow_to(0xff)
   @reserve(@longest + 3)  // Slots are written four at a time.
+  prove every lane in 0..width {
+    rows.has(0xff, lane) and @shortest <= sources[lane].size <= @longest
+  }
+
+  prove @shortest <= sources[0].size <= @longest
 
   even = @shortest / 4 * 4
-  heads = rows.by_lane(lane => sources[lane][..even])
-  for first in 0..even by 4 {
-    turned = transposed(rows.by_lane(lane => rows.four_at(heads[lane], first)))
-    @set_four(first, turned)
-    for i in 0..4 { visit(turned[2 * i + 1]) }
-  }
-
-  // A seedling that has run out repeats its last four, so that its lane holds ordinary numbers.
-  for first in even..@longest by 4 {
-    fours = rows.by_lane(lane => rows.four_at(sources[lane], min(first, sources[lane].size - 4)))
-    @set_four(first, transposed(fours))
-  }
-
-  // So if four doesn't divide its count, its last few are in the wrong slots.
-  for lane, source in sources {
-    if source.size % 4 != 0 {
-      for i in source.size - 3..source.size { @set(i, lane, source[i]) }
-    }
-
-    @last_days[lane] = source[source.size - 1].day
-  }
+  var tally = copy_heads(edit @slots, sources, even)
+  copy_fours(edit @slots, sources, even, @longest)
+  copy_ends(edit @slots, sources)
+  for lane, source in sources { @last_days[lane] = source[source.size - 1].day }
 
   for i in even..@longest {
+    invariant tally.is_of(sources, i)
+
     var heights = copy @slots[i].height
     for lane in 0..width {
       heights[lane] = if i < @counts[lane] { heights[lane] } else { 0.0 }
     }
 
-    visit(heights)
+    tally.add(heights, proof_only(sources), proof_only(i))
+  }
+
+  tally
+}
+
+// Copies and tallies the first `even` measurements, which every source has.
+inline fn copy_heads(edit slots: [Slot], sources: Sources, even: Size) -> Tally {
+  proved require even % 4 == 0,
+    even <= slots.size,
+    every lane in 0..width { even <= sources[lane].size }
+  claim every lane in 0..width { has_copied(slots, lane, sources[lane], even) }
+  claim result.is_of(sources, even)
+
+  var tally = Tally {}
+  heads = rows.by_lane(lane => sources[lane][..even])
+  for first in 0..even by 4 {
+    invariant every lane in 0..width { has_copied(slots, lane, sources[lane], first) }
+    invariant tally.is_of(sources, first)
+
+    fours = rows.by_lane(lane => rows.four_at(heads[lane], first))
+    prove every lane in 0..width { rows.is_four_at(fours[lane], sources[lane], first) } by {
+      cases lane
+    }
+
+    turned = set_four(edit slots, first, fours)
+    for i in 0..4 {
+      invariant tally.is_of(sources, first + i)
+
+      tally.add(turned[2 * i + 1], proof_only(sources), proof_only(first + i))
+    }
+  }
+
+  tally
+}
+
+// Copies the rest of each source's whole fours. A seedling that has run out repeats its last four,
+// so that its lane holds ordinary numbers.
+inline fn copy_fours(edit slots: [Slot], sources: Sources, even: Size, longest: Size) {
+  proved require even % 4 == 0, longest + 3 <= slots.size
+  proved require every lane in 0..width {
+    4 <= sources[lane].size <= longest and has_copied(slots, lane, sources[lane], even)
+  }
+
+  claim every lane in 0..width {
+    has_copied(slots, lane, sources[lane], sources[lane].size / 4 * 4)
+  }
+
+  for first in even..longest by 4 {
+    invariant every lane in 0..width {
+      has_copied(slots, lane, sources[lane], min(first, sources[lane].size / 4 * 4))
+    }
+
+    fours = rows.by_lane(lane => rows.four_at(sources[lane], min(first, sources[lane].size - 4)))
+    prove every lane in 0..width {
+      rows.is_four_at(fours[lane], sources[lane], min(first, sources[lane].size - 4))
+    } by {
+      cases lane
+    }
+
+    _ = set_four(edit slots, first, fours)
+    prove first % 4 == 0
+    prove every lane in 0..width {
+      has_copied(slots, lane, sources[lane], min(first + 4, sources[lane].size / 4 * 4))
+    } by {
+      cases first + 4 <= sources[lane].size
+    }
   }
 }
 
-// The rows are the days and the heights of four slots, in turn.
-inline fn Columns.set_four(edit self, first: Size, turned: [Row; width]) {
-  edit block = @slots[first..first + 4]
+// If four doesn't divide a seedling's count, `copy_fours` left its last few in the wrong slots.
+inline fn copy_ends(edit slots: [Slot], sources: Sources) {
+  proved require every lane in 0..width { 4 <= sources[lane].size <= slots.size }
+  proved require every lane in 0..width {
+    has_copied(slots, lane, sources[lane], sources[lane].size / 4 * 4)
+  }
+
+  claim every lane in 0..width { has_copied(slots, lane, sources[lane], sources[lane].size) }
+
+  for lane, source in sources {
+    invariant every k in 0..lane { has_copied(slots, k, sources[k], sources[k].size) }
+    invariant every k in lane..width { has_copied(slots, k, sources[k], sources[k].size / 4 * 4) }
+
+    if source.size % 4 == 0 { continue }
+    for i in source.size - 3..source.size {
+      invariant every k in 0..lane { has_copied(slots, k, sources[k], sources[k].size) }
+      invariant every k in lane..width { has_copied(slots, k, sources[k], sources[k].size / 4 * 4) }
+      invariant has_copied(slots, lane, source, i)
+
+      slots[i].day[lane] = source[i].day
+      slots[i].height[lane] = source[i].height
+    }
+  }
+}
+
+// Writes four slots, given each lane's four measurements. It returns those slots' days and heights,
+// in turn.
+inline fn set_four(edit slots: [Slot], first: Size, take fours: [Row; width]) -> [Row; width] {
+  proved require first + 4 <= slots.size
+  claim every i in 0..slots.size {
+    first <= i < first + 4 or identical(slots[i], (old slots)[i])
+  }
+
+  claim every i in first..first + 4 {
+    every lane in 0..width {
+      identical(slots[i].get(lane), rows.nth(fours[lane], i - first))
+    }
+  }
+
+  claim every i in 0..4 {
+    every lane in 0..width {
+      identical(result[2 * i + 1][lane], rows.nth(fours[lane], i).height)
+    }
+  }
+
+  turned = transposed(fours)
+  edit block = slots[first..first + 4]
   for i in 0..4 {
     block[i] = Slot { day: turned[2 * i], height: turned[2 * i + 1] }
   }
+
+  turned
 }
 
 inline fn transposed(take square: [Row; width]) -> [Row; width] {
+  claim every i in 0..width {
+    every j in 0..width { identical(result[i][j], square[j][i]) }
+  }
+
   for k in 0..4 {
     (square[k], square[k + 4]) = exchanged(square[k], square[k + 4], 4)
   }
@@ -90,6 +234,12 @@ inline fn transposed(take square: [Row; width]) -> [Row; width] {
 
 // Cuts two rows into runs of a size, and swaps the first's odd runs with the second's even ones.
 inline fn exchanged(a: Row, b: Row, size: Int) -> (Row, Row) {
+  require size is 1 | 2 | 4
+  claim every k in 0..width {
+    identical(result.0[k], if (k & size) == 0 { a[k] } else { b[k ^ size] })
+      and identical(result.1[k], if (k & size) == 0 { a[k ^ size] } else { b[k] })
+  }
+
   var first = zeros, second = zeros
   for k in 0..width {
     first[k] = if (k & size) == 0 { a[k] } else { b[k ^ size] }
@@ -104,11 +254,29 @@ inline fn exchanged(a: Row, b: Row, size: Int) -> (Row, Row) {
 
 // Copies a seedling from another's lane into one of these.
 pub inline fn Columns.copy_lane(edit self, lane: Lane, other: Columns, other_lane: Lane) {
+  proved require other.covers(other_lane), @longest <= @slots.size
+  claim @covers(lane) and identical(@seedling(lane), other.seedling(other_lane))
+  claim every k in 0..width {
+    if k != lane and (old self).covers(k) {
+      @covers(k) and identical(@seedling(k), (old self).seedling(k))
+    }
+  }
+
   count = other.counts[other_lane]
   @reserve(count)
   from = other.slots[..count]
+  spec before = @slots
   edit to = @slots[..count]
   for i in 0..count {
+    invariant every j in 0..count {
+      every k in 0..width {
+        identical(
+          to[j].get(k),
+          if k == lane and j < i { from[j].get(other_lane) } else { before[j].get(k) },
+        )
+      }
+    }
+
     to[i].day[lane] = from[i].day[other_lane]
     to[i].height[lane] = from[i].height[other_lane]
   }
@@ -120,6 +288,13 @@ pub inline fn Columns.copy_lane(edit self, lane: Lane, other: Columns, other_lan
 
 // Says which lanes are in use, so that no time is spent on the others' measurements.
 pub inline fn Columns.narrow_to(edit self, lanes: LaneSet) {
+  claim every lane in 0..width {
+    if rows.has(lanes, lane) { @shortest <= @counts[lane] <= @longest }
+  }
+
+  claim @longest == 0
+    or any lane in 0..width { rows.has(lanes, lane) and @longest == @counts[lane] }
+
   var longest: Size = 0, shortest: Size = largest_size
   for lane in 0..width {
     longest = max(longest, if rows.has(lanes, lane) { @counts[lane] } else { 0 })
@@ -131,9 +306,4 @@ pub inline fn Columns.narrow_to(edit self, lanes: LaneSet) {
 
 inline fn Columns.reserve(edit self, count: Int) {
   if @slots.size < count { @slots.grow_to(count, Slot {}) }
-}
-
-inline fn Columns.set(edit self, i: Int, lane: Lane, m: Measurement) {
-  @slots[i].day[lane] = m.day
-  @slots[i].height[lane] = m.height
 }

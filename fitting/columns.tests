@@ -17,16 +17,17 @@ fn Columns.column(self, lane: Lane) -> List<Measurement> {
 test "each lane gets its own seedling, whatever their lengths" (extras: [u8; width]) {
   seedlings = List.filled_by(width, i => numbered(i, 4 + extras[i] % 14))
   var columns = Columns.new()
-  var visited = List<Row>()
-  columns.fill(sources(seedlings, [7, 6, 5, 4, 3, 2, 1, 0]), heights => visited.push(heights))
+  tally = columns.fill(sources(seedlings, [7, 6, 5, 4, 3, 2, 1, 0]))
 
   for lane in 0..width {
     expect columns.column(lane) == seedlings[7 - lane]
     expect columns.last_days[lane] == seedlings[7 - lane].last()?.day
 
-    heights = seedlings[7 - lane].map(m => m.height)
-    padding = List.filled(columns.longest - heights.size, 0.0)
-    expect visited.map(row => row[lane]) == heights + padding
+    ranks = List.filled_by(seedlings[7 - lane].size, rank => Int(rank))
+    expect tally.peak[lane] == 0.0 and tally.next_rank[lane] == F64(columns.longest)
+    expect tally.total[lane] == F64(ranks.sum(rank => -rank - 1))
+    expect tally.squares[lane] == F64(ranks.sum(rank => (rank + 1) * (rank + 1)))
+    expect tally.moment[lane] == F64(ranks.sum(rank => (-rank - 1) * rank))
   }
 
   expect columns.shortest == seedlings.map(seedling => seedling.size).min()
@@ -36,8 +37,8 @@ test "each lane gets its own seedling, whatever their lengths" (extras: [u8; wid
 test "a seedling that moves in leaves its neighbors alone" {
   seedlings = [numbered(0, 9), numbered(1, each(4, 30))]
   var home = Columns.new(), other = Columns.new()
-  home.fill(sources(seedlings, [0; width]), _ => {})
-  other.fill(sources(seedlings, [0, 0, 1, 0, 0, 0, 0, 0]), _ => {})
+  _ = home.fill(sources(seedlings, [0; width]))
+  _ = other.fill(sources(seedlings, [0, 0, 1, 0, 0, 0, 0, 0]))
   home.copy_lane(5, other, 2)
 
   for lane in 0..width { expect home.column(lane) == seedlings[Int(lane == 5)] }

@@ -6,30 +6,10 @@
 // the guess.
 
 import ./columns { Columns }
-import ./rows { Curves, Row, width, zeros }
+import ./rows { Curves, width, zeros }
+import ./tallies { Tally }
 
 type Ranks = [Int; width]
-
-// Sums over each lane's heights. The moment weighs each height by its rank.
-pub data Tally {
-  peak: Row = zeros,
-  total: Row = zeros,
-  squares: Row = zeros,
-  moment: Row = zeros,
-  next_rank: Row = zeros,
-}
-
-// Adds each lane's next height. A zero changes none of the sums.
-pub inline fn Tally.add(edit self, heights: Row) {
-  for lane in 0..width {
-    height = heights[lane]
-    @peak[lane] = if height > @peak[lane] { height } else { @peak[lane] }
-    @total[lane] += height
-    @squares[lane] += height * height
-    @moment[lane] += height * @next_rank[lane]
-    @next_rank[lane] += 1.0
-  }
-}
 
 // Every lane has to hold a seedling that wasn't refused.
 pub inline fn curves(columns: Columns, tally: Tally) -> Curves {

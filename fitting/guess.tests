@@ -5,8 +5,8 @@ fn on_curve(curve: Curve, days: [F64]) -> List<Measurement> {
 }
 
 fn guess(measurements: [Measurement]) -> Curve {
-  var columns = Columns.new(), tally = Tally {}
-  columns.fill([measurements; width], heights => tally.add(heights))
+  var columns = Columns.new()
+  tally = columns.fill([measurements; width])
   curves(columns, tally).get(0)
 }
 

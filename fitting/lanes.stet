@@ -54,12 +54,33 @@ pub simd fn Lanes.begin(
     @owners[lane] = if lane < group.size { group.indexes[lane] } else { group.indexes[0] }
   }
 
-  rows.each_of(group.out_of_order, lane => order.sort(seedlings[@owners[lane]], edit sorted[lane]))
-  var sources = rows.by_lane(lane => seedlings[@owners[lane]][..])
-  rows.each_of(group.out_of_order, lane => { sources[lane] = sorted[lane][..] })
+  prove every lane in 0..width {
+    seedlings.get(@owners[lane]) is some(given) and model.refusal(given) is none
+  }
 
-  var tally = guess.Tally {}
-  @columns.fill(sources, heights => tally.add(heights))
+  spec var rest = group.out_of_order
+  rows.each_of(group.out_of_order, lane => {
+    invariant every k in 0..width {
+      if rows.has(group.out_of_order, k) and not rows.has(rest, k) {
+        identical(sorted[k], model.by_day(seedlings[@owners[k]]))
+      }
+    }
+
+    order.sort(seedlings[@owners[lane]], edit sorted[lane])
+    spec rest &= ~rows.only(lane)
+  })
+
+  prove every k in 0..width {
+    if rows.has(group.out_of_order, k) { identical(sorted[k], model.by_day(seedlings[@owners[k]])) }
+  }
+
+  sources = rows.by_lane(lane => if rows.has(group.out_of_order, lane) {
+    sorted[lane][..]
+  } else {
+    seedlings[@owners[lane]][..]
+  })
+
+  tally = @columns.fill(sources)
   guesses = guess.curves(@columns, tally)
   for lane in 0..width { @searches.set(lane, search.begin(guesses.get(lane))) }
   @steps = [0; width]

@@ -55,3 +55,36 @@ pub spec fn by_day(measurements: [Measurement]) -> [Measurement] {
 
   measurements.sorted_by(m => m.day)
 }
+
+// Sums over a seedling's heights. The moment weighs each height by its rank.
+pub spec data Totals { peak: F64, total: F64, squares: F64, moment: F64 }
+
+// The totals of the first `count` heights.
+pub spec fn totals(measurements: [Measurement], count: Int) -> Totals {
+  require 0 <= count <= measurements.size <= longest_list
+
+  // So adding a zero changes none of their bits.
+  claim result.peak >= 0.0
+  claim not identical(result.total, -0.0)
+  claim not identical(result.squares, -0.0)
+  claim not identical(result.moment, -0.0)
+
+  if count == 0 {
+    return Totals { peak: 0.0, total: 0.0, squares: 0.0, moment: 0.0 }
+  }
+
+  totals(measurements, count - 1).plus(measurements[count - 1].height, F64(count - 1))
+}
+
+pub spec fn Totals.plus(self, height: F64, rank: F64) -> Totals {
+  claim if identical(result.total, -0.0) { identical(@total, -0.0) }
+  claim if identical(result.squares, -0.0) { identical(@squares, -0.0) }
+  claim if identical(result.moment, -0.0) { identical(@moment, -0.0) }
+
+  Totals {
+    peak: if height > @peak { height } else { @peak },
+    total: @total + height,
+    squares: @squares + height * height,
+    moment: @moment + height * rank,
+  }
+}

@@ -11,6 +11,7 @@ pub const width = 8
 
 pub type Lane = Int where 0 <= it < width
 pub type Row = [F64; width]
+pub type Sources = [[Measurement]; width]  // A seedling for each lane.
 
 pub const zeros: Row = [0.0; width]
 
@@ -49,10 +50,7 @@ pub inline fn lanes_where(is_member: fn(Lane) -> Bool) -> LaneSet {
 // Four measurements as they lie in memory, with their days in the even lanes.
 pub inline fn four_at(measurements: [Measurement], first: Size) -> Row {
   require first + 4 <= measurements.size
-  claim every i in 0..4 {
-    identical(result[2 * i], measurements[first + i].day)
-      and identical(result[2 * i + 1], measurements[first + i].height)
-  }
+  claim is_four_at(result, measurements, first)
 
   var row = zeros
   for k in 0..width {
@@ -64,6 +62,18 @@ pub inline fn four_at(measurements: [Measurement], first: Size) -> Row {
   }
 
   row
+}
+
+pub spec fn is_four_at(row: Row, measurements: [Measurement], first: Int) -> Bool {
+  0 <= first <= measurements.size - 4
+    and every i in first..first + 4 { identical(nth(row, i - first), measurements[i]) }
+}
+
+// One of the four measurements in such a row.
+pub spec fn nth(row: Row, i: Int) -> Measurement {
+  require 0 <= i < 4
+
+  Measurement { day: row[2 * i], height: row[2 * i + 1] }
 }
 
 pub data Curves { final_height: Row = zeros, rate: Row = zeros, midpoint: Row = zeros }
