@@ -6,6 +6,7 @@
 // the guess.
 
 import ./columns { Columns }
+import ./model
 import ./rows { Curves, width, zeros }
 import ./tallies { Tally }
 
@@ -13,6 +14,15 @@ type Ranks = [Int; width]
 
 // Every lane has to hold a seedling that wasn't refused.
 pub inline fn curves(columns: Columns, tally: Tally) -> Curves {
+  proved require every lane in 0..width {
+    columns.covers(lane)
+      and identical(tally.get(lane), model.totals(columns.seedling(lane), columns.counts[lane]))
+  }
+
+  claim every lane in 0..width {
+    identical(result.get(lane), model.guess(columns.seedling(lane)))
+  }
+
   // Growth is measured between the ranks `early` and `late`, and `middle` comes after `before`.
   var sign = zeros, middle = zeros, span = zeros
   var early: Ranks = [0; width], late: Ranks = [0; width], before: Ranks = [0; width]

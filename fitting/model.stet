@@ -1,6 +1,7 @@
 // What becomes of one seedling, in terms that claims can use. None of this is compiled.
 
-import ../seedlings { Fit, Measurement }
+import ../seedlings { Curve, Fit, Measurement }
+import ./equations { Equations }
 
 // No list is longer, though one in a proof may be.
 pub const longest_list = 1 << 48
@@ -87,4 +88,49 @@ pub spec fn Totals.plus(self, height: F64, rank: F64) -> Totals {
     squares: @squares + height * height,
     moment: @moment + height * rank,
   }
+}
+
+// The curve that a search starts from, which guess.stet explains.
+pub spec fn guess(measurements: [Measurement]) -> Curve {
+  opaque
+
+  require 4 <= measurements.size <= longest_list
+
+  Totals { peak, total, squares, moment } = totals(measurements, measurements.size)
+  (count, last) = (F64(measurements.size), measurements.size - 1)
+  grown = total / peak
+  span = (grown - squares / (peak * peak)).clamp(0.5, count / 4.0)
+  is_falling = moment < total * F64(last) / 2.0
+  middle = if is_falling { grown - 0.5 } else { count - 0.5 - grown }
+
+  Curve {
+    final_height: peak,
+    rate: (if is_falling { -1.0 } else { 1.0 }) / (span * spacing(measurements, middle, span)),
+    midpoint: day_at(measurements, middle),
+  }
+}
+
+// The days from one measurement to the next, within `span` ranks of `middle`.
+pub spec fn spacing(measurements: [Measurement], middle: F64, span: F64) -> F64 {
+  require 4 <= measurements.size <= longest_list
+
+  last = measurements.size - 1
+  early = (middle - span).to_int_clamped(0, last - 1)
+  late = (middle + span + 1.0).to_int_clamped(early + 1, last)
+  (from, to) = if measurements[early].day < measurements[late].day {
+    (early, late)
+  } else {
+    (0, last)
+  }
+
+  (measurements[to].day - measurements[from].day) / F64(to - from)
+}
+
+// The day at a rank that needn't be whole.
+pub spec fn day_at(measurements: [Measurement], rank: F64) -> F64 {
+  require 4 <= measurements.size <= longest_list
+
+  before = rank.to_int_clamped(0, measurements.size - 2)
+  gap = measurements[before + 1].day - measurements[before].day
+  measurements[before].day + gap * (rank - F64(before)).clamp(0.0, 1.0)
 }
