@@ -50,6 +50,11 @@ pub spec fn Columns.covers(self, lane: Lane) -> Bool {
     and identical(@last_days[lane], @slots[count - 1].day[lane])
 }
 
+// Whether a lane's seedling can be searched.
+pub spec fn Columns.is_ready(self, lane: Lane) -> Bool {
+  @covers(lane) and model.is_tidy(@seedling(lane))
+}
+
 // Whether a lane has the first `count` of a source's measurements.
 spec fn has_copied(slots: [Slot], lane: Lane, source: [Measurement], count: Int) -> Bool {
   count <= slots.size

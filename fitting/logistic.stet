@@ -24,6 +24,15 @@ pub inline fn is_in_range(day: F64, rate: F64, midpoint: F64) -> Bool {
   unlimited_position(day, rate, midpoint).abs() <= farthest
 }
 
+pub proof fn range_has_no_gaps(first: F64, day: F64, last: F64, rate: F64, midpoint: F64) {
+  require first <= day <= last,
+    is_in_range(first, rate, midpoint),
+    is_in_range(last, rate, midpoint)
+  claim identical(position(day, rate, midpoint), unlimited_position(day, rate, midpoint))
+
+  prove is_in_range(day, rate, midpoint)
+}
+
 pub inline fn unlimited_position(day: F64, rate: F64, midpoint: F64) -> F64 {
   rate * (day - midpoint)
 }

@@ -2,6 +2,7 @@
 
 import ../seedlings { Curve, Fit, Measurement }
 import ./equations { Equations }
+import ./logistic
 
 // No list is longer, though one in a proof may be.
 pub const longest_list = 1 << 48
@@ -46,13 +47,19 @@ pub spec fn is_in_order(measurements: [Measurement]) -> Bool {
 
 pub spec fn is_earlier(a: Measurement, b: Measurement) -> Bool { a.day < b.day }
 
+pub spec fn is_tidy(measurements: [Measurement]) -> Bool {
+  opaque
+
+  are_numbers(measurements) and measurements.sorted(is_earlier)
+}
+
 // The measurements in order of day. Those of the same day keep their order.
 pub spec fn by_day(measurements: [Measurement]) -> [Measurement] {
   opaque
 
   require measurements.size <= longest_list
   claim result.size == measurements.size
-  claim if are_numbers(measurements) { are_numbers(result) and result.sorted(is_earlier) }
+  claim if are_numbers(measurements) { is_tidy(result) }
 
   measurements.sorted_by(m => m.day)
 }
@@ -133,4 +140,29 @@ pub spec fn day_at(measurements: [Measurement], rank: F64) -> F64 {
   before = rank.to_int_clamped(0, measurements.size - 2)
   gap = measurements[before + 1].day - measurements[before].day
   measurements[before].day + gap * (rank - F64(before)).clamp(0.0, 1.0)
+}
+
+// The equations at a curve, over the first `count` measurements.
+pub spec fn sums_at(curve: Curve, measurements: [Measurement], count: Int) -> Equations<F64> {
+  require 0 <= count <= measurements.size
+
+  if count == 0 { return equations.empty(0.0, 0.0) }
+  with_one_more(sums_at(curve, measurements, count - 1), curve, measurements[count - 1])
+}
+
+pub spec fn with_one_more(sums: Equations<F64>, curve: Curve, m: Measurement) -> Equations<F64> {
+  added_at(sums, curve.final_height, logistic.position(m.day, curve.rate, curve.midpoint), m.height)
+}
+
+// Adds a height that was measured at position `x` on the curve.
+pub spec fn added_at(
+  sums: Equations<F64>,
+  final_height: F64,
+  x: F64,
+  height: F64,
+) -> Equations<F64> {
+  opaque
+
+  share = logistic.share(x)
+  equations.add(sums, x, share, (-final_height).mul_add(share, height))
 }
