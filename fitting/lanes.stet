@@ -31,11 +31,13 @@ pub type Lanes {
   searches: Searches = Searches {},
   steps: [Size; width] = [0; width],
   owners: [Size; width] = [0; width],  // The index of each lane's seedling.
-  counts: [Size; width] = [0; width],  // A result keeps this when it leaves its measurements.
+  counts: [Size; width] = [4; width],  // A result keeps this when it leaves its measurements.
   columns: Columns = Columns.new(),
   pub readonly searching: LaneSet = 0,
   stopped: LaneSet = 0,  // These keep their results until they're reported.
 }
+  // Idle lanes are reviewed too.
+  claim every lane in 0..width { @counts[lane] >= 4 }
 
 pub fn Lanes.new() -> Lanes { Lanes {} }
 
@@ -123,10 +125,17 @@ pub simd fn Lanes.report(edit self, edit fits: [Fit]) {
   if @stopped == 0 { return }
 
   var reviews = Reviews {}
-  for lane in 0..width { reviews.set(lane, @searches.get(lane).review(@counts[lane])) }
+  for lane in 0..width {
+    invariant every k in 0..lane {
+      identical(reviews.get(k), @searches.get(k).review(@counts[k]))
+    }
+
+    reviews.set(lane, @searches.get(lane).review(@counts[lane]))
+  }
 
   rows.each_of(@stopped, lane => {
-    fits[@owners[lane]] = @searches.get(lane).verdict(@steps[lane], reviews.get(lane))
+    fits[@owners[lane]] =
+      @searches.get(lane).verdict(@steps[lane], @counts[lane], reviews.get(lane))
   })
 
   @stopped = 0

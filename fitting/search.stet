@@ -78,6 +78,7 @@ pub data Review { is_determined: Bool, has_settled: Bool, errors: StandardErrors
 
 // Reviews a search over `count` measurements that has stopped.
 pub inline fn Search.review(self, count: Size) -> Review {
+  proved require count >= 4
   claim result.has_settled == @has_settled()
 
   // The diagonal of the matrix's inverse is each unknown's variance, for noise of size 1.
@@ -100,11 +101,15 @@ pub inline fn Search.review(self, count: Size) -> Review {
   Review { is_determined, has_settled: @has_settled(), errors }
 }
 
-// The result of a search that has stopped.
-pub inline fn Search.verdict(self, steps: Int, review: Review) -> Fit {
+// The result of a search over `_count` measurements that has stopped, given its own review.
+pub inline fn Search.verdict(self, steps: Int, _count: Size, review: Review) -> Fit {
+  proved require _count >= 4, identical(review, @review(_count))
+
   // Error bars only go with a search that has settled, on a curve that grows, and they're finite.
   claim if result is :settled(found, errors) {
-    review.has_settled
+    @has_settled()
+      and @review(_count).is_determined
+      and identical(errors, @review(_count).errors)
       and found.curve.final_height > 0.0
       and found.curve.rate > 0.0
       and errors.final_height.is_finite()
@@ -116,6 +121,7 @@ pub inline fn Search.verdict(self, steps: Int, review: Review) -> Fit {
   claim result.attempt() is some(found)
     and identical(found.curve, @best)
     and identical(found.squared_error, @sums.squared_error)
+    and found.steps == steps
 
   attempt = Attempt { curve: @best, squared_error: @sums.squared_error, steps }
   if not review.is_determined { return :undetermined(attempt) }

@@ -6,7 +6,7 @@ fn sums(squared_error: F64, pull: F64) -> Equations<F64> {
   Equations { ..equations.empty(squared_error, 0.0), a: pull, aa: 4.0, bb: 4.0, cc: 4.0 }
 }
 
-fn Search.outcome(self, steps: Int, count: Size) -> Fit { @verdict(steps, @review(count)) }
+fn Search.outcome(self, steps: Int, count: Size) -> Fit { @verdict(steps, count, @review(count)) }
 
 test "a better trial is accepted, and eases the damping" {
   first = begin(guess).advance(sums(9.0, 4.0))
