@@ -5,11 +5,13 @@ import ../seedlings { Fit, Measurement }
 import ./columns { Columns }
 import ./equations { Equations }
 import ./guess
-import ./model
+import ./model { Job }
 import ./order
-import ./rows { Lane, LaneSet, Reviews, Searches, sums_in, width }
-import ./search
+import ./rows { Lane, LaneSet, Reviews, Row, Searches, sums_in, width }
+import ./search { Search }
 import ./sums
+
+part proofs/lanes
 
 // Up to eight seedlings that weren't refused.
 pub data Group {
@@ -27,7 +29,12 @@ pub spec fn Group.is_screened(self, seedlings: [List<Measurement>]) -> Bool {
   }
 }
 
+pub spec fn Group.has(self, index: Int) -> Bool {
+  any lane in 0..@size { @indexes[lane] == index }
+}
+
 pub type Lanes {
+  pub readonly job: ProofOnly<Job>,
   searches: Searches = Searches {},
   steps: [Size; width] = [0; width],
   owners: [Size; width] = [0; width],  // The index of each lane's seedling.
@@ -38,8 +45,62 @@ pub type Lanes {
 }
   // Idle lanes are reviewed too.
   claim every lane in 0..width { @counts[lane] >= 4 }
+  claim @columns.longest <= @columns.slots.size
 
-pub fn Lanes.new() -> Lanes { Lanes {} }
+  // Each lane is heading for the fit that its seedling would get alone, or has reached it.
+  claim every lane in 0..width {
+    if rows.has(@searching, lane) { not rows.has(@stopped, lane) and @is_on_course(lane) }
+  }
+  claim every lane in 0..width {
+    if rows.has(@stopped, lane) { @has_arrived(lane) }
+  }
+
+spec fn Lanes.is_on_course(self, lane: Lane) -> Bool {
+  @columns.is_ready(lane)
+    and @counts[lane] == @columns.counts[lane]
+    and @steps[lane] <= @job.max_steps
+    and @job.expects(
+      @owners[lane],
+      model.outcome(@searches.get(lane), @columns.seedling(lane), @steps[lane], @job.max_steps),
+    )
+}
+
+spec fn Lanes.has_arrived(self, lane: Lane) -> Bool {
+  @counts[lane] >= 4
+    and @job.expects(@owners[lane], model.verdict(@searches.get(lane), @steps[lane], @counts[lane]))
+}
+
+// Whether a seedling is in one of the lanes, and has yet to be reported.
+pub spec fn Lanes.has(self, index: Int) -> Bool {
+  any lane in 0..width {
+    (rows.has(@searching, lane) or rows.has(@stopped, lane)) and @owners[lane] == index
+  }
+}
+
+pub spec fn Lanes.is_empty(self) -> Bool { @searching == 0 and @stopped == 0 }
+
+// How many more trials the searches can make, all told.
+pub spec fn Lanes.trials_left(self) -> Int {
+  opaque
+
+  claim result >= 0
+
+  range_list(0, width).sum(lane => @trials_left_in(lane))
+}
+
+pub spec fn Lanes.trials_left_in(self, lane: Int) -> Int {
+  if 0 <= lane < width and rows.has(@searching, lane) {
+    max(@job.max_steps - @steps[lane], 0) + 1
+  } else {
+    0
+  }
+}
+
+pub fn Lanes.new(take job: ProofOnly<Job>) -> Lanes {
+  claim result.is_empty() and identical(result.job, job)
+
+  Lanes { job }
+}
 
 // Starts a search for each seedling of a group. `sorted` is scratch space.
 pub simd fn Lanes.begin(
@@ -49,7 +110,10 @@ pub simd fn Lanes.begin(
   edit sorted: [List<Measurement>; width],
 ) {
   require group.size > 0, @searching == 0, @stopped == 0
-  proved require group.is_screened(seedlings)
+  proved require group.is_screened(seedlings), identical(@job.seedlings, seedlings)
+  claim every index in 0..seedlings.size {
+    if group.has(index) { @has(index) }
+  }
 
   // Spare lanes repeat the first seedling, but don't search.
   for lane in 0..width {
@@ -60,17 +124,17 @@ pub simd fn Lanes.begin(
     seedlings.get(@owners[lane]) is some(given) and model.refusal(given) is none
   }
 
-  spec var rest = group.out_of_order
-  rows.each_of(group.out_of_order, lane => {
+  var rest = group.out_of_order
+  while rest != 0 {
     invariant every k in 0..width {
       if rows.has(group.out_of_order, k) and not rows.has(rest, k) {
         identical(sorted[k], model.by_day(seedlings[@owners[k]]))
       }
     }
 
+    lane = rows.remove_first(edit rest)
     order.sort(seedlings[@owners[lane]], edit sorted[lane])
-    spec rest &= ~rows.only(lane)
-  })
+  }
 
   prove every k in 0..width {
     if rows.has(group.out_of_order, k) { identical(sorted[k], model.by_day(seedlings[@owners[k]])) }
@@ -82,25 +146,59 @@ pub simd fn Lanes.begin(
     seedlings[@owners[lane]][..]
   })
 
+  prove every lane in 0..group.size {
+    identical(sources[lane], model.by_day(seedlings[@owners[lane]]))
+  } by {
+    if not rows.has(group.out_of_order, lane) { order.needs_no_sorting(seedlings[@owners[lane]]) }
+    cases lane
+  }
+
   tally = @columns.fill(sources)
   guesses = guess.curves(@columns, tally)
   for lane in 0..width { @searches.set(lane, search.begin(guesses.get(lane))) }
   @steps = [0; width]
   @counts = @columns.counts
   @searching = rows.lanes_where(lane => lane < group.size)
+  prove every lane in 0..width {
+    identical(@searches.get(lane), search.begin(model.guess(sources[lane])))
+  }
+
+  prove every lane in 0..group.size { @is_on_course(lane) } by {
+    unfold model.fit_one(seedlings[@owners[lane]], @job.max_steps)
+  }
 }
 
 // Tries each search's trial, and stops those that have settled, are stuck or have no steps left.
 pub simd fn Lanes.step(edit self, max_steps: Size) {
   require @searching != 0
+  proved require max_steps == @job.max_steps
+  claim every index in 0..@job.seedlings.size {
+    if (old self).has(index) { @has(index) }
+  }
+
+  claim @trials_left() < (old self).trials_left()
 
   searching = @searching
   tried = sums.at(@searches.trial, @columns, searching)
-  for lane in 0..width {
-    // Any other lane rejects its trial, and so keeps its result.
-    error = if rows.has(searching, lane) { tried.squared_error[lane] } else { F64.infinity() }
-    before = @searches.get(lane)
-    @searches.set(lane, before.advance(Equations { ..sums_in(tried, lane), squared_error: error }))
+  advance(edit @searches, tried, searching)
+  prove every lane in 0..width {
+    if rows.has(searching, lane) {
+      identical(
+        @searches.get(lane),
+        model.stepped((old @searches).get(lane), @columns.seedling(lane)),
+      )
+    }
+  }
+
+  prove every lane in 0..width {
+    if rows.has(@stopped, lane) { @has_arrived(lane) }
+  } by {
+    verdict_ignores_trial(
+      (old @searches).get(lane),
+      @searches.get(lane),
+      @steps[lane],
+      @counts[lane],
+    )
   }
 
   ended = searching & rows.lanes_where(lane => {
@@ -108,6 +206,19 @@ pub simd fn Lanes.step(edit self, max_steps: Size) {
   })
 
   going = searching & ~ended
+  prove every lane in 0..width {
+    rows.has(ended, lane)
+      == (rows.has(searching, lane) and model.is_over(@searches.get(lane), @steps[lane], max_steps))
+  }
+
+  prove every lane in 0..width {
+    rows.has(going, lane) == (rows.has(searching, lane) and not rows.has(ended, lane))
+  }
+
+  prove every lane in 0..width {
+    rows.has(@stopped | ended, lane) == (rows.has(@stopped, lane) or rows.has(ended, lane))
+  }
+
   for lane in 0..width {
     @steps[lane] = if rows.has(going, lane) & (@steps[lane] < max_steps) {
       @steps[lane] + 1
@@ -118,10 +229,72 @@ pub simd fn Lanes.step(edit self, max_steps: Size) {
 
   (@searching, @stopped) = (going, @stopped | ended)
   if ended != 0 { @columns.narrow_to(going) }
+
+  prove every lane in 0..width {
+    @steps[lane] == (old @steps)[lane] + Int(rows.has(going, lane))
+  }
+
+  prove every lane in 0..width {
+    if rows.has(searching, lane) {
+      if rows.has(going, lane) { @is_on_course(lane) } else { @has_arrived(lane) }
+    }
+  } by {
+    unfold model.outcome(
+      (old @searches).get(lane),
+      @columns.seedling(lane),
+      (old @steps)[lane],
+      max_steps,
+    )
+  }
+
+  prove every lane in 0..width {
+    @trials_left_in(lane) + Int(rows.has(searching, lane)) <= (old self).trials_left_in(lane)
+  }
+
+  prove rows.has(searching, searching.trailing_zeros())
+  proof fewer_trials_left(old self, self, searching.trailing_zeros())
+}
+
+// Accepts or rejects each searching lane's trial, given the sums at it.
+inline fn advance(edit searches: Searches, tried: Equations<Row>, searching: LaneSet) {
+  claim every lane in 0..width {
+    has_advanced(
+      (old searches).get(lane),
+      searches.get(lane),
+      sums_in(tried, lane),
+      rows.has(searching, lane),
+    )
+  }
+
+  for lane in 0..width {
+    invariant every k in 0..lane {
+      has_advanced(
+        (old searches).get(k),
+        searches.get(k),
+        sums_in(tried, k),
+        rows.has(searching, k),
+      )
+    }
+
+    invariant every k in lane..width { identical(searches.get(k), (old searches).get(k)) }
+
+    // Any other lane rejects its trial, and so keeps its result.
+    error = if rows.has(searching, lane) { tried.squared_error[lane] } else { F64.infinity() }
+    before = searches.get(lane)
+    searches.set(lane, before.advance(Equations { ..sums_in(tried, lane), squared_error: error }))
+  }
 }
 
 // Writes the fits of the searches that have stopped, which frees their lanes.
 pub simd fn Lanes.report(edit self, edit fits: [Fit]) {
+  proved require @searching == 0, fits.size == @job.seedlings.size
+  claim @is_empty()
+  claim every index in 0..fits.size {
+    if (old self).has(index) or @job.expects(index, (old fits)[index]) {
+      @job.expects(index, fits[index])
+    }
+  }
+
   if @stopped == 0 { return }
 
   var reviews = Reviews {}
@@ -133,10 +306,28 @@ pub simd fn Lanes.report(edit self, edit fits: [Fit]) {
     reviews.set(lane, @searches.get(lane).review(@counts[lane]))
   }
 
-  rows.each_of(@stopped, lane => {
-    fits[@owners[lane]] =
-      @searches.get(lane).verdict(@steps[lane], @counts[lane], reviews.get(lane))
-  })
+  var rest = @stopped
+  while rest != 0 {
+    invariant every k in 0..width {
+      if rows.has(@stopped, k) and not rows.has(rest, k) {
+        @job.expects(@owners[k], fits[@owners[k]])
+      }
+    }
+
+    invariant every k in 0..width {
+      if rows.has(rest, k) { rows.has(@stopped, k) }
+    }
+
+    invariant every index in 0..fits.size {
+      if @job.expects(index, (old fits)[index]) { @job.expects(index, fits[index]) }
+    }
+
+    lane = rows.remove_first(edit rest)
+    fit = @searches.get(lane).verdict(@steps[lane], @counts[lane], reviews.get(lane))
+    prove identical(fit, model.verdict(@searches.get(lane), @steps[lane], @counts[lane]))
+    prove @job.expects(@owners[lane], fit)
+    fits[@owners[lane]] = fit
+  }
 
   @stopped = 0
 }
@@ -145,6 +336,11 @@ pub simd fn Lanes.report(edit self, edit fits: [Fit]) {
 // waiting here goes the other way, to be reported with the other's.
 pub simd fn Lanes.adopt(edit self, edit other: Lanes, from: Lane) {
   require @searching != 0xff
+  proved require rows.has(other.searching, from), identical(@job, other.job)
+  claim other.searching == (old other.searching) & ~rows.only(from)
+  claim every index in 0..@job.seedlings.size {
+    if (old self).has(index) or (old other).has(index) { @has(index) or other.has(index) }
+  }
 
   lane = (~@searching).trailing_zeros()
   leaving = @searches.get(lane)

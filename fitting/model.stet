@@ -3,6 +3,7 @@
 import ../seedlings { Curve, Fit, Measurement }
 import ./equations { Equations }
 import ./logistic
+import ./search { Search, begin }
 
 // No list is longer, though one in a proof may be.
 pub const longest_list = 1 << 48
@@ -165,4 +166,60 @@ pub spec fn added_at(
 
   share = logistic.share(x)
   equations.add(sums, x, share, (-final_height).mul_add(share, height))
+}
+
+// A search after it has accepted or rejected its trial.
+pub spec fn stepped(before: Search, measurements: [Measurement]) -> Search {
+  opaque
+
+  before.advance(sums_at(before.trial, measurements, measurements.size))
+}
+
+pub spec fn is_over(current: Search, steps: Size, max_steps: Size) -> Bool {
+  current.has_settled() or current.is_stuck() or steps >= max_steps
+}
+
+// The fit that a search gives if it stops now.
+pub spec fn verdict(last: Search, steps: Size, count: Size) -> Fit {
+  opaque
+
+  require count >= 4
+
+  last.verdict(steps, count, last.review(count))
+}
+
+// The fit that a search comes to in the end, if it has taken `steps` so far.
+pub spec fn outcome(
+  before: Search,
+  measurements: [Measurement],
+  steps: Size,
+  max_steps: Size,
+) -> Fit {
+  opaque
+
+  require 4 <= measurements.size <= longest_list
+  decreases max(max_steps - steps, 0)
+
+  after = stepped(before, measurements)
+  if is_over(after, steps, max_steps) { return verdict(after, steps, measurements.size) }
+  outcome(after, measurements, steps + 1, max_steps)
+}
+
+pub spec fn fit_one(given: [Measurement], max_steps: Size) -> Fit {
+  opaque
+
+  require given.size <= longest_list
+
+  if refusal(given) is some(mark) { return mark }
+  outcome(begin(guess(by_day(given))), by_day(given), 0, max_steps)
+}
+
+// The seedlings that one core is to fit.
+pub spec data Job { seedlings: List<List<Measurement>>, max_steps: Size }
+
+// Whether a fit is the right one for the seedling at an index.
+pub spec fn Job.expects(self, index: Int, fit: Fit) -> Bool {
+  0 <= index < @seedlings.size
+    and @seedlings[index].size <= longest_list
+    and identical(fit, fit_one(@seedlings[index], @max_steps))
 }

@@ -26,12 +26,16 @@ pub inline fn only(lane: Lane) -> LaneSet { u8(1) << lane }
 
 pub inline fn has(lanes: LaneSet, lane: Lane) -> Bool { (lanes >> lane) & 1 != 0 }
 
-pub inline fn each_of(lanes: LaneSet, visit: fn(Lane)) {
-  var rest = lanes
-  while rest != 0 {
-    visit(rest.trailing_zeros())
-    rest &= rest - 1
+pub inline fn remove_first(edit lanes: LaneSet) -> Lane {
+  require lanes != 0
+  claim has(old lanes, result) and lanes < old lanes
+  claim every lane in 0..width {
+    has(lanes, lane) == (lane != result and has(old lanes, lane))
   }
+
+  first = lanes.trailing_zeros()
+  lanes &= lanes - 1
+  first
 }
 
 pub inline fn lanes_where(is_member: fn(Lane) -> Bool) -> LaneSet {

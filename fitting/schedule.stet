@@ -6,6 +6,7 @@
 
 import ../seedlings { Fit, Measurement }
 import ./lanes { Group, Lanes }
+import ./model { Job }
 import ./rows { width }
 import ./start
 
@@ -16,7 +17,8 @@ const most_steps_together = 8
 pub fn fit(seedlings: [List<Measurement>], max_steps: Size, edit fits: [Fit]) {
   require fits.size == seedlings.size
 
-  var newcomers = Lanes.new(), stragglers = Lanes.new(), sorted = [List<Measurement>(); width]
+  job: ProofOnly<Job> = proof_only(Job { seedlings, max_steps })
+  var newcomers = Lanes.new(job), stragglers = Lanes.new(job), sorted = [List<Measurement>(); width]
   var next: Size = 0, fetched: Size = 0
   loop {
     group = next_group(seedlings, edit next, edit fits)
@@ -33,10 +35,11 @@ pub fn fit(seedlings: [List<Measurement>], max_steps: Size, edit fits: [Fit]) {
     if stragglers.searching == 0 {
       swap(edit newcomers, edit stragglers)
     } else {
-      rows.each_of(newcomers.searching, lane => {
+      while newcomers.searching != 0 {
         while stragglers.searching == 0xff { stragglers.step(max_steps) }
+        lane = newcomers.searching.trailing_zeros()
         stragglers.adopt(edit newcomers, lane)
-      })
+      }
     }
 
     newcomers.report(edit fits)
