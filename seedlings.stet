@@ -3,6 +3,7 @@
 pub module
 
 import ./fitting/logistic
+import ./fitting/model
 import ./fitting/plain
 import ./fitting/schedule
 
@@ -75,10 +76,20 @@ const blank = Fit.settled(
 // order. Seedlings needn't share their days, and the days needn't be sorted.
 pub fn fit(seedlings: [List<Measurement>], max_steps: Size = 100) -> List<Fit> {
   tested claim same as plain.fit
+  claim never panics
+  claim terminates
+
+  // Each seedling gets one result, in order, and nothing else in the batch has a say in it.
+  claim result.size == seedlings.size
+  claim every i, given in seedlings { identical(result[i], model.fit_one(given, max_steps)) }
 
   var fits = List.filled(seedlings.size, blank)
   job_size = seedlings.size.ceil_div(preferred_jobs).clamp(smallest_job, largest_job)
   fits.parallel_chunks(job_size, (first, edit chunk) => {
+    invariant every i in 0..min(first, fits.size) {
+      identical(fits[i], model.fit_one(seedlings[i], max_steps))
+    }
+
     schedule.fit(seedlings[first..first + chunk.size], max_steps, edit chunk)
   })
 

@@ -16,16 +16,23 @@ const most_steps_together = 8
 // Writes each seedling's fit at the same index.
 pub fn fit(seedlings: [List<Measurement>], max_steps: Size, edit fits: [Fit]) {
   require fits.size == seedlings.size
+  claim every i in 0..fits.size { identical(fits[i], model.fit_one(seedlings[i], max_steps)) }
 
   job: ProofOnly<Job> = proof_only(Job { seedlings, max_steps })
   var newcomers = Lanes.new(job), stragglers = Lanes.new(job), sorted = [List<Measurement>(); width]
   var next: Size = 0, fetched: Size = 0
   loop {
+    invariant identical(newcomers.job, job), identical(stragglers.job, job)
+    invariant newcomers.is_empty(), none_is_lost(job, next, fits, newcomers, stragglers)
+    decreases seedlings.size - next
+
     group = next_group(seedlings, edit next, edit fits)
     if group.size == 0 { break }
 
     newcomers.begin(seedlings, group, edit sorted)
     for _ in 0..most_steps_together {
+      invariant none_is_lost(job, next, fits, newcomers, stragglers)
+
       if newcomers.searching.count_ones() <= width / 2 { break }
       prefetch(seedlings, edit fetched, next)
       newcomers.step(max_steps)
@@ -36,7 +43,16 @@ pub fn fit(seedlings: [List<Measurement>], max_steps: Size, edit fits: [Fit]) {
       swap(edit newcomers, edit stragglers)
     } else {
       while newcomers.searching != 0 {
-        while stragglers.searching == 0xff { stragglers.step(max_steps) }
+        invariant none_is_lost(job, next, fits, newcomers, stragglers)
+        decreases newcomers.searching
+
+        while stragglers.searching == 0xff {
+          invariant none_is_lost(job, next, fits, newcomers, stragglers)
+          decreases stragglers.trials_left()
+
+          stragglers.step(max_steps)
+        }
+
         lane = newcomers.searching.trailing_zeros()
         stragglers.adopt(edit newcomers, lane)
       }
@@ -45,8 +61,27 @@ pub fn fit(seedlings: [List<Measurement>], max_steps: Size, edit fits: [Fit]) {
     newcomers.report(edit fits)
   }
 
-  while stragglers.searching != 0 { stragglers.step(max_steps) }
+  while stragglers.searching != 0 {
+    invariant none_is_lost(job, next, fits, newcomers, stragglers)
+    decreases stragglers.trials_left()
+
+    stragglers.step(max_steps)
+  }
+
   stragglers.report(edit fits)
+}
+
+// Whether each seedling before `next` has its fit, or else is in a lane.
+spec fn none_is_lost(
+  job: Job,
+  next: Int,
+  fits: [Fit],
+  newcomers: Lanes,
+  stragglers: Lanes,
+) -> Bool {
+  next <= fits.size and every i in 0..next {
+    job.expects(i, fits[i]) or newcomers.has(i) or stragglers.has(i)
+  }
 }
 
 // Starts loading a few of the next group's seedlings into the cache, to arrive during a step. The
@@ -62,11 +97,17 @@ fn prefetch(seedlings: [List<Measurement>], edit fetched: Size, next: Size) {
 
 // Gathers the next seedlings that are worth a search, and marks those that it passes over.
 simd fn next_group(seedlings: [List<Measurement>], edit next: Size, edit fits: [Fit]) -> Group {
+  require fits.size == seedlings.size, next <= seedlings.size
   claim result.is_screened(seedlings)
+  claim if result.size == 0 { next == seedlings.size } else { old next < next <= seedlings.size }
+  claim every i in 0..old next { identical(fits[i], (old fits)[i]) }
+  claim every i in old next..next { result.has(i) or is_marked(seedlings[i], fits[i]) }
 
   var group = Group {}
   while group.size < width and next < seedlings.size {
-    invariant group.is_screened(seedlings)
+    invariant group.is_screened(seedlings), old next + group.size <= next <= seedlings.size
+    invariant every i in 0..old next { identical(fits[i], (old fits)[i]) }
+    invariant every i in old next..next { group.has(i) or is_marked(seedlings[i], fits[i]) }
 
     index = next
     next += 1
@@ -85,4 +126,8 @@ simd fn next_group(seedlings: [List<Measurement>], edit next: Size, edit fits: [
   }
 
   group
+}
+
+spec fn is_marked(measurements: [Measurement], fit: Fit) -> Bool {
+  measurements.size <= model.longest_list and identical(model.refusal(measurements), some(fit))
 }
