@@ -75,7 +75,7 @@ const blank = Fit.settled(
 // Fits a curve to each seedling's measurements by least squares, and returns the fits in the same
 // order. Seedlings needn't share their days, and the days needn't be sorted.
 pub fn fit(seedlings: [List<Measurement>], max_steps: Size = 100) -> List<Fit> {
-  tested claim same as plain.fit
+  claim same as plain.fit
   claim never panics
   claim terminates
 

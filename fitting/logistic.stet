@@ -54,7 +54,7 @@ pub inline fn share(x: F64) -> F64 {
   even = (square + 840.0).mul_add(square, 75600.0).mul_add(square, 665280.0)
   odd = square.mul_add(42.0, 10080.0).mul_add(square, 332640.0)
   rising = odd.mul_add(rest, even)
-  falling = (-odd).mul_add(rest, even)
+  falling = odd.mul_add(-rest, even)
 
   rising / falling.mul_add(power_of_two, rising)
 }

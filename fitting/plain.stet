@@ -1,9 +1,12 @@
 // The plain version, which fits one seedling at a time and defines what every result must be.
 //
 // It deliberately shares no code or constant with the fast version, so that one slip can't change
-// both. To change the arithmetic, change it here first.
+// both. To change the arithmetic, change it here first. Only its claims name the model, which the
+// fast version is proved to match too.
 
 import ../seedlings { Attempt, Curve, Fit, Measurement, StandardErrors }
+
+part proofs/plain
 
 type Vector = [F64; 3]
 type Matrix = [Vector; 3]
@@ -18,21 +21,40 @@ type Factors { lower: Matrix, inverse_pivots: Vector }
 const zeros: Vector = [0.0; 3]
 
 pub fn fit(seedlings: [List<Measurement>], max_steps: Size) -> List<Fit> {
+  claim result.size == seedlings.size
+  claim every i, given in seedlings { identical(result[i], model.fit_one(given, max_steps)) }
+
   seedlings.map(measurements => fit_one(measurements, max_steps))
 }
 
 fn fit_one(given: [Measurement], max_steps: Size) -> Fit {
+  claim identical(result, model.fit_one(given, max_steps))
+
+  proof screens_alike(given)
   if given.find_where(m => not (m.day.is_finite() and m.height.is_finite())) is some(index) {
     return :not_finite(index)
   }
 
   measurements = given.sorted_by(m => m.day)
+  prove identical(measurements, model.by_day(given))
   if measurements.size < 4 or not has_three_days(measurements) { return :too_little_data }
+  prove model.are_numbers(given) and model.is_enough(given)
+  prove measurements.all(m => m.height <= 0.0) == not model.has_emerged(measurements)
+  prove model.has_emerged(measurements) or model.refusal(given) is some(:never_emerged)
   if measurements.all(m => m.height <= 0.0) { return :never_emerged }
 
   var curve = first_guess(measurements), trial = curve, damping = 0.001, steps: Size = 0
   var problem = Problem { squared_error: F64.infinity(), normal: [zeros; 3], gradient: zeros }
+  prove model.refusal(given) is none
   loop {
+    spec before = as_search(curve, problem, trial, damping)
+
+    invariant steps <= max_steps and not damping.is_nan()
+    invariant identical(
+      model.outcome(before, measurements, steps, max_steps),
+      model.fit_one(given, max_steps),
+    )
+
     tried = problem_at(trial, measurements)
     if is_finite(trial) and tried.squared_error < problem.squared_error {
       (curve, problem) = (trial, tried)
@@ -40,6 +62,11 @@ fn fit_one(given: [Measurement], max_steps: Size) -> Fit {
     } else {
       damping *= 10.0
     }
+
+    spec after = as_search(curve, problem, next_trial(curve, problem, damping), damping)
+    prove identical(after, model.stepped(before, measurements))
+    proof unfold model.outcome(before, measurements, steps, max_steps)
+    proof stops_alike(after, problem, steps, measurements.size)
 
     is_settled = is_minimum(curve, problem)
     if is_settled or damping > 1e9 or steps == max_steps {
@@ -53,6 +80,10 @@ fn fit_one(given: [Measurement], max_steps: Size) -> Fit {
 }
 
 fn has_three_days(measurements: [Measurement]) -> Bool {
+  claim if measurements.size >= 4 and model.are_numbers(measurements) {
+    result == model.is_enough(measurements)
+  }
+
   first = measurements.first() else return false
   second = measurements.first_where(m => m.day != first.day) else return false
   measurements.any(m => m.day != first.day and m.day != second.day)
@@ -64,8 +95,16 @@ fn is_finite(curve: Curve) -> Bool {
 
 // The measurements have to be in order of day.
 fn first_guess(measurements: [Measurement]) -> Curve {
+  require measurements.size >= 4
+  claim identical(result, model.guess(measurements))
+
   var peak = 0.0, total = 0.0, squares = 0.0, moment = 0.0
   for rank, m in measurements {
+    invariant identical(
+      model.Totals { peak, total, squares, moment },
+      model.totals(measurements, rank),
+    )
+
     if m.height > peak { peak = m.height }
     total += m.height
     squares += m.height * m.height
@@ -109,8 +148,16 @@ inline fn logistic(x: F64) -> F64 {
 }
 
 fn problem_at(curve: Curve, measurements: [Measurement]) -> Problem {
+  claim identical(result.sums(), model.sums_at(curve, measurements, measurements.size))
+
   var squared_error = 0.0, normal = [zeros; 3], gradient = zeros
-  for m in measurements {
+  for done, m in measurements {
+    invariant identical(
+      Problem { squared_error, normal, gradient }.sums(),
+      model.sums_at(curve, measurements, done),
+    )
+
+    proof curves_alike(curve, m.day)
     x = (curve.rate * (m.day - curve.midpoint)).clamp(-300.0, 300.0)
     share = logistic(x)
     slope = share.mul_add(-share, share)
