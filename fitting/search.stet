@@ -80,6 +80,11 @@ pub data Review { is_determined: Bool, has_settled: Bool, errors: StandardErrors
 pub inline fn Search.review(self, count: Size) -> Review {
   proved require count >= 4
   claim result.has_settled == @has_settled()
+  claim if @best.final_height > 0.0 and @best.rate > 0.0 {
+    not (result.errors.final_height < 0.0
+      or result.errors.rate < 0.0
+      or result.errors.midpoint < 0.0)
+  }
 
   // The diagonal of the matrix's inverse is each unknown's variance, for noise of size 1.
   factors = equations.factor(@sums, 0.0)
@@ -98,7 +103,28 @@ pub inline fn Search.review(self, count: Size) -> Review {
     midpoint: noise * c.sqrt() / @best.final_height / @best.rate,
   }
 
+  proof {
+    variance = @sums.squared_error / F64(count - 3)
+    signs_hold(variance, a, @best)
+    signs_hold(variance, b, @best)
+    signs_hold(variance, c, @best)
+  }
+
   Review { is_determined, has_settled: @has_settled(), errors }
+}
+
+proof fn signs_hold(variance: F64, spread: F64, curve: Curve) {
+  error = variance.sqrt() * spread.sqrt()
+  share = error / curve.final_height
+  claim not (error < 0.0)
+  claim if curve.final_height > 0.0 and curve.rate > 0.0 {
+    not (share * curve.rate < 0.0 or share / curve.rate < 0.0)
+  }
+
+  prove not (variance.sqrt() < 0.0)
+  prove not (spread.sqrt() < 0.0)
+  prove not (error < 0.0)
+  prove if curve.final_height > 0.0 { not (share < 0.0) }
 }
 
 // The result of a search over `_count` measurements that has stopped, given its own review.

@@ -1,0 +1,111 @@
+// What a caller can rely on, as claims about the results of `fit` itself.
+
+import ./fitting/logistic
+import ./fitting/model { are_numbers, by_day, has_emerged, is_enough, is_number }
+import ./fitting/search { Search }
+import ./seedlings { Curve, Fit, Measurement, fit }
+
+part fitting/proofs/results
+
+pub proof fn company_changes_nothing(
+  batch: [List<Measurement>],
+  i: Size,
+  other: [List<Measurement>],
+  j: Size,
+  max_steps: Size,
+) {
+  require i < batch.size, j < other.size, identical(batch[i], other[j])
+  claim identical(fit(batch, max_steps)[i], fit(other, max_steps)[j])
+}
+
+// A seedling is refused for the first reason that applies, and otherwise it's searched.
+pub proof fn refusals_are_exact(batch: [List<Measurement>], i: Size, max_steps: Size) {
+  require i < batch.size
+
+  (given, one) = (batch[i], fit(batch, max_steps)[i])
+  claim (one is :not_finite(_)) == not are_numbers(given)
+  claim (one is :too_little_data) == (are_numbers(given) and not is_enough(given))
+  claim (one is :never_emerged)
+    == (are_numbers(given) and is_enough(given) and not has_emerged(given))
+  claim if one is :not_finite(index) {
+    0 <= index < given.size and not is_number(given[index]) and are_numbers(given[..index])
+  }
+
+  searched_or_refused(given, max_steps)
+  unfold model.refusal(given)
+}
+
+// A curve comes with its own error on its own seedling, unless no trial could be accepted at all.
+pub proof fn attempts_are_truthful(batch: [List<Measurement>], i: Size, max_steps: Size) {
+  require i < batch.size
+
+  one = fit(batch, max_steps)[i]
+  claim if one.attempt() is some(found) { 0 <= found.steps <= max_steps }
+  claim if one.attempt() is some(found) {
+    identical(found.squared_error, squared_error(found.curve, by_day(batch[i])))
+      or (one is :undetermined(_) and found.squared_error == F64.infinity())
+  }
+
+  searched_or_refused(batch[i], max_steps)
+}
+
+// Error bars only go with a finite, growing curve that meets the stopping rule on its own seedling.
+pub proof fn error_bars_are_earned(batch: [List<Measurement>], i: Size, max_steps: Size) {
+  require i < batch.size
+
+  one = fit(batch, max_steps)[i]
+  claim if one is :settled(found, errors) {
+    there = search_at(found.curve, by_day(batch[i]))
+    is_enough(batch[i])
+      and there.has_settled()
+      and identical(errors, there.review(batch[i].size).errors)
+  }
+
+  claim if one is :settled(found, errors) {
+    is_growing(found.curve) and are_sizes(errors) and found.squared_error < F64.infinity()
+  }
+
+  claim if one is :unsettled(found) { not search_at(found.curve, by_day(batch[i])).has_settled() }
+
+  searched_or_refused(batch[i], max_steps)
+}
+
+// No accepted step makes a fit worse, so nor does a longer search.
+pub proof fn more_steps_never_hurt(batch: [List<Measurement>], i: Size, fewer: Size, more: Size) {
+  require i < batch.size, fewer <= more
+  claim if fit(batch, fewer)[i].attempt() is some(earlier) {
+    fit(batch, more)[i].attempt() is some(later) and later.squared_error <= earlier.squared_error
+  }
+
+  longer_fit_is_no_worse(batch[i], fewer, more)
+}
+
+// The sum of the squared distances from a curve to the heights, with floats' rounding.
+pub spec fn squared_error(curve: Curve, measurements: [Measurement]) -> F64 {
+  last = measurements.last() else return 0.0
+  share = logistic.share(logistic.position(last.day, curve.rate, curve.midpoint))
+  distance = (-curve.final_height).mul_add(share, last.height)
+  distance.mul_add(distance, squared_error(curve, measurements[..measurements.size - 1]))
+}
+
+// A search that stands at a curve, with its equations worked out afresh.
+pub spec fn search_at(curve: Curve, measurements: [Measurement]) -> Search {
+  Search {
+    best: curve,
+    sums: model.sums_at(curve, measurements, measurements.size),
+    trial: curve,
+    damping: 0.0,
+  }
+}
+
+pub spec fn is_growing(curve: Curve) -> Bool {
+  0.0 < curve.final_height < F64.infinity()
+    and 0.0 < curve.rate < F64.infinity()
+    and curve.midpoint.is_finite()
+}
+
+pub spec fn are_sizes(errors: seedlings.StandardErrors) -> Bool {
+  every error in [errors.final_height, errors.rate, errors.midpoint] {
+    0.0 <= error < F64.infinity()
+  }
+}
