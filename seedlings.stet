@@ -2,6 +2,9 @@
 
 pub module
 
+// One bad seedling must never crash the batch.
+must not panic
+
 import ./fitting/logistic
 import ./fitting/model
 import ./fitting/plain

@@ -108,13 +108,16 @@ inline fn copy_heads(edit slots: [Slot], sources: Sources, even: Size) -> Tally 
 
   var tally = Tally {}
   heads = rows.by_lane(lane => sources[lane][..even])
+  prove every lane in 0..width { identical(heads[lane], sources[lane][..even]) } by { cases lane }
   for first in 0..even by 4 {
     invariant every lane in 0..width { has_copied(slots, lane, sources[lane], first) }
     invariant tally.is_of(sources, first)
 
-    fours = rows.by_lane(lane => rows.four_at(heads[lane], first))
-    prove every lane in 0..width { rows.is_four_at(fours[lane], sources[lane], first) } by {
-      cases lane
+    var fours = [zeros; width]
+    for lane in 0..width {
+      invariant every k in 0..lane { rows.is_four_at(fours[k], sources[k], first) }
+
+      fours[lane] = rows.four_at(heads[lane], first)
     }
 
     turned = set_four(edit slots, first, fours)
@@ -145,11 +148,13 @@ inline fn copy_fours(edit slots: [Slot], sources: Sources, even: Size, longest: 
       has_copied(slots, lane, sources[lane], min(first, sources[lane].size / 4 * 4))
     }
 
-    fours = rows.by_lane(lane => rows.four_at(sources[lane], min(first, sources[lane].size - 4)))
-    prove every lane in 0..width {
-      rows.is_four_at(fours[lane], sources[lane], min(first, sources[lane].size - 4))
-    } by {
-      cases lane
+    var fours = [zeros; width]
+    for lane in 0..width {
+      invariant every k in 0..lane {
+        rows.is_four_at(fours[k], sources[k], min(first, sources[k].size - 4))
+      }
+
+      fours[lane] = rows.four_at(sources[lane], min(first, sources[lane].size - 4))
     }
 
     _ = set_four(edit slots, first, fours)

@@ -79,23 +79,6 @@ pub spec fn Lanes.has(self, index: Int) -> Bool {
 
 pub spec fn Lanes.is_empty(self) -> Bool { @searching == 0 and @stopped == 0 }
 
-// How many more trials the searches can make, all told.
-pub spec fn Lanes.trials_left(self) -> Int {
-  opaque
-
-  claim result >= 0
-
-  range_list(0, width).sum(lane => @trials_left_in(lane))
-}
-
-pub spec fn Lanes.trials_left_in(self, lane: Int) -> Int {
-  if 0 <= lane < width and rows.has(@searching, lane) {
-    max(@job.max_steps - @steps[lane], 0) + 1
-  } else {
-    0
-  }
-}
-
 pub fn Lanes.new(take job: ProofOnly<Job>) -> Lanes {
   claim result.is_empty() and identical(result.job, job)
 
@@ -140,11 +123,22 @@ pub simd fn Lanes.begin(
     if rows.has(group.out_of_order, k) { identical(sorted[k], model.by_day(seedlings[@owners[k]])) }
   }
 
-  sources = rows.by_lane(lane => if rows.has(group.out_of_order, lane) {
-    sorted[lane][..]
-  } else {
-    seedlings[@owners[lane]][..]
-  })
+  var sources = rows.by_lane(lane => sorted[lane][..])
+  for lane in 0..width {
+    invariant every k in 0..width {
+      identical(
+        sources[k],
+        if k < lane and not rows.has(group.out_of_order, k) {
+          seedlings[@owners[k]]
+        } else {
+          sorted[k]
+        },
+      )
+    }
+
+    given = seedlings[@owners[lane]][..]
+    sources[lane] = if rows.has(group.out_of_order, lane) { sources[lane] } else { given }
+  }
 
   prove every lane in 0..group.size {
     identical(sources[lane], model.by_day(seedlings[@owners[lane]]))
@@ -176,7 +170,11 @@ pub simd fn Lanes.step(edit self, max_steps: Size) {
     if (old self).has(index) { @has(index) }
   }
 
-  claim @trials_left() < (old self).trials_left()
+  claim every lane in 0..width {
+    if rows.has(@searching, lane) {
+      rows.has(old @searching, lane) and @steps[lane] == (old @steps)[lane] + 1
+    }
+  }
 
   searching = @searching
   tried = sums.at(@searches.trial, @columns, searching)
@@ -246,13 +244,32 @@ pub simd fn Lanes.step(edit self, max_steps: Size) {
       max_steps,
     )
   }
+}
 
-  prove every lane in 0..width {
-    @trials_left_in(lane) + Int(rows.has(searching, lane)) <= (old self).trials_left_in(lane)
+// Steps until no more than `most` lanes are searching.
+pub inline fn Lanes.step_down_to(edit self, most: Size, max_steps: Size) {
+  proved require max_steps == @job.max_steps
+  claim @searching.count_ones() <= most
+  claim every index in 0..@job.seedlings.size {
+    if (old self).has(index) { @has(index) }
   }
 
-  prove rows.has(searching, searching.trailing_zeros())
-  proof fewer_trials_left(old self, self, searching.trailing_zeros())
+  // No search outlasts this loop.
+  for pass in 0..max_steps + 1 {
+    invariant every lane in 0..width {
+      if rows.has(@searching, lane) { @steps[lane] >= pass }
+    }
+
+    invariant every index in 0..@job.seedlings.size {
+      if (old self).has(index) { @has(index) }
+    }
+
+    if @searching.count_ones() <= most { return }
+    @step(max_steps)
+  }
+
+  prove every lane in 0..width { not rows.has(@searching, lane) }
+  prove @searching == 0 or rows.has(@searching, @searching.trailing_zeros())
 }
 
 // Accepts or rejects each searching lane's trial, given the sums at it.

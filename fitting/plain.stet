@@ -21,6 +21,10 @@ type Factors { lower: Matrix, inverse_pivots: Vector }
 const zeros: Vector = [0.0; 3]
 
 pub fn fit(seedlings: [List<Measurement>], max_steps: Size) -> List<Fit> {
+  // Being the same as this would say nothing about a call on which it didn't return.
+  claim never panics
+  claim terminates
+
   claim result.size == seedlings.size
   claim every i, given in seedlings { identical(result[i], model.fit_one(given, max_steps)) }
 

@@ -29,6 +29,7 @@ pub inline fn has(lanes: LaneSet, lane: Lane) -> Bool { (lanes >> lane) & 1 != 0
 pub inline fn remove_first(edit lanes: LaneSet) -> Lane {
   require lanes != 0
   claim has(old lanes, result) and lanes < old lanes
+  claim lanes == (old lanes) & ~only(result)
   claim every lane in 0..width {
     has(lanes, lane) == (lane != result and has(old lanes, lane))
   }

@@ -42,18 +42,13 @@ pub fn fit(seedlings: [List<Measurement>], max_steps: Size, edit fits: [Fit]) {
     if stragglers.searching == 0 {
       swap(edit newcomers, edit stragglers)
     } else {
-      while newcomers.searching != 0 {
+      var moving = newcomers.searching
+      while moving != 0 {
+        invariant moving == newcomers.searching
         invariant none_is_lost(job, next, fits, newcomers, stragglers)
-        decreases newcomers.searching
 
-        while stragglers.searching == 0xff {
-          invariant none_is_lost(job, next, fits, newcomers, stragglers)
-          decreases stragglers.trials_left()
-
-          stragglers.step(max_steps)
-        }
-
-        lane = newcomers.searching.trailing_zeros()
+        lane = rows.remove_first(edit moving)
+        stragglers.step_down_to(width - 1, max_steps)
         stragglers.adopt(edit newcomers, lane)
       }
     }
@@ -61,13 +56,7 @@ pub fn fit(seedlings: [List<Measurement>], max_steps: Size, edit fits: [Fit]) {
     newcomers.report(edit fits)
   }
 
-  while stragglers.searching != 0 {
-    invariant none_is_lost(job, next, fits, newcomers, stragglers)
-    decreases stragglers.trials_left()
-
-    stragglers.step(max_steps)
-  }
-
+  stragglers.step_down_to(0, max_steps)
   stragglers.report(edit fits)
 }
 

@@ -1,4 +1,4 @@
-// Why a step leaves alone the results of the lanes that have stopped, and why steps run out.
+// Why a step leaves alone the results of the lanes that have stopped.
 
 part of lanes
 
@@ -20,13 +20,4 @@ proof fn verdict_ignores_trial(a: Search, b: Search, steps: Size, count: Size) {
   claim identical(model.verdict(a, steps, count), model.verdict(b, steps, count))
 
   prove identical(a.review(count), b.review(count))
-}
-
-proof fn fewer_trials_left(before: Lanes, after: Lanes, lane: Lane) {
-  require every k in 0..width { after.trials_left_in(k) <= before.trials_left_in(k) }
-  require after.trials_left_in(lane) < before.trials_left_in(lane)
-  claim after.trials_left() < before.trials_left()
-
-  unfold after.trials_left()
-  unfold before.trials_left()
 }
