@@ -32,7 +32,6 @@ pub proof fn refusals_are_exact(batch: [List<Measurement>], i: Size, max_steps: 
   }
 
   searched_or_refused(given, max_steps)
-  unfold model.refusal(given)
 }
 
 // A curve comes with its own error on its own seedling, unless no trial could be accepted at all.

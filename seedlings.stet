@@ -89,6 +89,7 @@ pub fn fit(seedlings: [List<Measurement>], max_steps: Size = 100) -> List<Fit> {
   var fits = List.filled(seedlings.size, blank)
   job_size = seedlings.size.ceil_div(preferred_jobs).clamp(smallest_job, largest_job)
   fits.parallel_chunks(job_size, (first, edit chunk) => {
+    // No blank is left in a chunk that's done.
     invariant every i in 0..min(first, fits.size) {
       identical(fits[i], model.fit_one(seedlings[i], max_steps))
     }

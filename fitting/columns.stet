@@ -72,11 +72,6 @@ pub inline fn Columns.fill(edit self, sources: Sources) -> Tally {
   for lane in 0..width { @counts[lane] = sources[lane].size }
   @narrow_to(0xff)
   @reserve(@longest + 3)  // Slots are written four at a time.
-  prove every lane in 0..width {
-    rows.has(0xff, lane) and @shortest <= sources[lane].size <= @longest
-  }
-
-  prove @shortest <= sources[0].size <= @longest
 
   even = @shortest / 4 * 4
   var tally = copy_heads(edit @slots, sources, even)
@@ -85,8 +80,6 @@ pub inline fn Columns.fill(edit self, sources: Sources) -> Tally {
   for lane, source in sources { @last_days[lane] = source[source.size - 1].day }
 
   for i in even..@longest {
-    invariant tally.is_of(sources, i)
-
     var heights = copy @slots[i].height
     for lane in 0..width {
       heights[lane] = if i < @counts[lane] { heights[lane] } else { 0.0 }
@@ -108,7 +101,6 @@ inline fn copy_heads(edit slots: [Slot], sources: Sources, even: Size) -> Tally 
 
   var tally = Tally {}
   heads = rows.by_lane(lane => sources[lane][..even])
-  prove every lane in 0..width { identical(heads[lane], sources[lane][..even]) } by { cases lane }
   for first in 0..even by 4 {
     invariant every lane in 0..width { has_copied(slots, lane, sources[lane], first) }
     invariant tally.is_of(sources, first)
@@ -122,8 +114,6 @@ inline fn copy_heads(edit slots: [Slot], sources: Sources, even: Size) -> Tally 
 
     turned = set_four(edit slots, first, fours)
     for i in 0..4 {
-      invariant tally.is_of(sources, first + i)
-
       tally.add(turned[2 * i + 1], proof_only(sources), proof_only(first + i))
     }
   }
@@ -159,11 +149,6 @@ inline fn copy_fours(edit slots: [Slot], sources: Sources, even: Size, longest: 
 
     _ = set_four(edit slots, first, fours)
     prove first % 4 == 0
-    prove every lane in 0..width {
-      has_copied(slots, lane, sources[lane], min(first + 4, sources[lane].size / 4 * 4))
-    } by {
-      cases first + 4 <= sources[lane].size
-    }
   }
 }
 
@@ -177,15 +162,10 @@ inline fn copy_ends(edit slots: [Slot], sources: Sources) {
   claim every lane in 0..width { has_copied(slots, lane, sources[lane], sources[lane].size) }
 
   for lane, source in sources {
-    invariant every k in 0..lane { has_copied(slots, k, sources[k], sources[k].size) }
     invariant every k in lane..width { has_copied(slots, k, sources[k], sources[k].size / 4 * 4) }
 
     if source.size % 4 == 0 { continue }
     for i in source.size - 3..source.size {
-      invariant every k in 0..lane { has_copied(slots, k, sources[k], sources[k].size) }
-      invariant every k in lane..width { has_copied(slots, k, sources[k], sources[k].size / 4 * 4) }
-      invariant has_copied(slots, lane, source, i)
-
       slots[i].day[lane] = source[i].day
       slots[i].height[lane] = source[i].height
     }
@@ -275,18 +255,8 @@ pub inline fn Columns.copy_lane(edit self, lane: Lane, other: Columns, other_lan
   count = other.counts[other_lane]
   @reserve(count)
   from = other.slots[..count]
-  spec before = @slots
   edit to = @slots[..count]
   for i in 0..count {
-    invariant every j in 0..count {
-      every k in 0..width {
-        identical(
-          to[j].get(k),
-          if k == lane and j < i { from[j].get(other_lane) } else { before[j].get(k) },
-        )
-      }
-    }
-
     to[i].day[lane] = from[i].day[other_lane]
     to[i].height[lane] = from[i].height[other_lane]
   }

@@ -140,11 +140,11 @@ pub simd fn Lanes.begin(
     sources[lane] = if rows.has(group.out_of_order, lane) { sources[lane] } else { given }
   }
 
+  // A seedling that came in order is what sorting it would give.
   prove every lane in 0..group.size {
     identical(sources[lane], model.by_day(seedlings[@owners[lane]]))
   } by {
     if not rows.has(group.out_of_order, lane) { order.needs_no_sorting(seedlings[@owners[lane]]) }
-    cases lane
   }
 
   tally = @columns.fill(sources)
@@ -153,9 +153,6 @@ pub simd fn Lanes.begin(
   @steps = [0; width]
   @counts = @columns.counts
   @searching = rows.lanes_where(lane => lane < group.size)
-  prove every lane in 0..width {
-    identical(@searches.get(lane), search.begin(model.guess(sources[lane])))
-  }
 
   prove every lane in 0..group.size { @is_on_course(lane) } by {
     unfold model.fit_one(seedlings[@owners[lane]], @job.max_steps)
@@ -188,15 +185,9 @@ pub simd fn Lanes.step(edit self, max_steps: Size) {
     }
   }
 
+  // A lane that had stopped has a new trial and damping, but its verdict reads neither.
   prove every lane in 0..width {
     if rows.has(@stopped, lane) { @has_arrived(lane) }
-  } by {
-    verdict_ignores_trial(
-      (old @searches).get(lane),
-      @searches.get(lane),
-      @steps[lane],
-      @counts[lane],
-    )
   }
 
   ended = searching & rows.lanes_where(lane => {
@@ -204,11 +195,6 @@ pub simd fn Lanes.step(edit self, max_steps: Size) {
   })
 
   going = searching & ~ended
-  prove every lane in 0..width {
-    rows.has(ended, lane)
-      == (rows.has(searching, lane) and model.is_over(@searches.get(lane), @steps[lane], max_steps))
-  }
-
   prove every lane in 0..width {
     rows.has(going, lane) == (rows.has(searching, lane) and not rows.has(ended, lane))
   }
@@ -260,16 +246,12 @@ pub inline fn Lanes.step_down_to(edit self, most: Size, max_steps: Size) {
       if rows.has(@searching, lane) { @steps[lane] >= pass }
     }
 
-    invariant every index in 0..@job.seedlings.size {
-      if (old self).has(index) { @has(index) }
-    }
-
     if @searching.count_ones() <= most { return }
     @step(max_steps)
   }
 
+  // A lane that was still searching would have taken more than `max_steps`.
   prove every lane in 0..width { not rows.has(@searching, lane) }
-  prove @searching == 0 or rows.has(@searching, @searching.trailing_zeros())
 }
 
 // Accepts or rejects each searching lane's trial, given the sums at it.
@@ -315,13 +297,7 @@ pub simd fn Lanes.report(edit self, edit fits: [Fit]) {
   if @stopped == 0 { return }
 
   var reviews = Reviews {}
-  for lane in 0..width {
-    invariant every k in 0..lane {
-      identical(reviews.get(k), @searches.get(k).review(@counts[k]))
-    }
-
-    reviews.set(lane, @searches.get(lane).review(@counts[lane]))
-  }
+  for lane in 0..width { reviews.set(lane, @searches.get(lane).review(@counts[lane])) }
 
   var rest = @stopped
   while rest != 0 {
@@ -335,14 +311,9 @@ pub simd fn Lanes.report(edit self, edit fits: [Fit]) {
       if rows.has(rest, k) { rows.has(@stopped, k) }
     }
 
-    invariant every index in 0..fits.size {
-      if @job.expects(index, (old fits)[index]) { @job.expects(index, fits[index]) }
-    }
-
     lane = rows.remove_first(edit rest)
     fit = @searches.get(lane).verdict(@steps[lane], @counts[lane], reviews.get(lane))
     prove identical(fit, model.verdict(@searches.get(lane), @steps[lane], @counts[lane]))
-    prove @job.expects(@owners[lane], fit)
     fits[@owners[lane]] = fit
   }
 

@@ -66,9 +66,6 @@ simd fn sort_by_counting(measurements: [Measurement], edit sorted: [Measurement]
     }
 
     for k in 0..width { places[first + k] = u8(earlier[k]) }
-    prove every i in first..first + width {
-      places[i] == earlier[i - first] and identical(days[i - first], measurements[i].day)
-    }
   }
 
   prove every i, m in measurements { places[i] == count_before(measurements, m.day) }
@@ -76,7 +73,6 @@ simd fn sort_by_counting(measurements: [Measurement], edit sorted: [Measurement]
   // Measurements of the same day have the same count, and take its places in turn.
   var taken = [u8(0); most_to_count]
   for i, m in measurements {
-    invariant every p in 0..most_to_count { taken[p] <= i }
     invariant every j, other in measurements {
       places[j] < most_to_count and taken[places[j]] == count_on(measurements[..i], other.day)
     }

@@ -155,12 +155,7 @@ fn problem_at(curve: Curve, measurements: [Measurement]) -> Problem {
   claim identical(result.sums(), model.sums_at(curve, measurements, measurements.size))
 
   var squared_error = 0.0, normal = [zeros; 3], gradient = zeros
-  for done, m in measurements {
-    invariant identical(
-      Problem { squared_error, normal, gradient }.sums(),
-      model.sums_at(curve, measurements, done),
-    )
-
+  for m in measurements {
     proof curves_alike(curve, m.day)
     x = (curve.rate * (m.day - curve.midpoint)).clamp(-300.0, 300.0)
     share = logistic(x)

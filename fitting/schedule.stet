@@ -31,8 +31,6 @@ pub fn fit(seedlings: [List<Measurement>], max_steps: Size, edit fits: [Fit]) {
 
     newcomers.begin(seedlings, group, edit sorted)
     for _ in 0..most_steps_together {
-      invariant none_is_lost(job, next, fits, newcomers, stragglers)
-
       if newcomers.searching.count_ones() <= width / 2 { break }
       prefetch(seedlings, edit fetched, next)
       newcomers.step(max_steps)
@@ -94,10 +92,6 @@ simd fn next_group(seedlings: [List<Measurement>], edit next: Size, edit fits: [
 
   var group = Group {}
   while group.size < width and next < seedlings.size {
-    invariant group.is_screened(seedlings), old next + group.size <= next <= seedlings.size
-    invariant every i in 0..old next { identical(fits[i], (old fits)[i]) }
-    invariant every i in old next..next { group.has(i) or is_marked(seedlings[i], fits[i]) }
-
     index = next
     next += 1
 

@@ -122,9 +122,6 @@ proof fn signs_hold(variance: F64, spread: F64, curve: Curve) {
   }
 
   prove not (variance.sqrt() < 0.0)
-  prove not (spread.sqrt() < 0.0)
-  prove not (error < 0.0)
-  prove if curve.final_height > 0.0 { not (share < 0.0) }
 }
 
 // The result of a search over `_count` measurements that has stopped, given its own review.

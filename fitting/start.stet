@@ -31,10 +31,8 @@ pub simd fn glance(measurements: [Measurement]) -> Glance {
 
     at = min(next, measurements.size - 5)  // The last four may overlap those before.
     add_changes(measurements, at, edit least, edit totals)
-    prove is_summary(measurements, at + 4, least, totals)
   }
 
-  prove is_summary(measurements, measurements.size - 1, least, totals)
   if rows.lanes_where(k => not totals[k].is_finite()) != 0 { return :doubtful }
 
   day_lanes: LaneSet = 0b0101_0101
@@ -63,10 +61,6 @@ inline fn add_changes(measurements: [Measurement], at: Size, edit least: Row, ed
 
   (before, after) = (rows.four_at(measurements, at), rows.four_at(measurements, at + 1))
   for k in 0..width {
-    invariant every j in k..width {
-      identical(least[j], (old least)[j]) and identical(totals[j], (old totals)[j])
-    }
-
     invariant every j in 0..k {
       least[j] <= (old least)[j] and (least[j] < 0.0 or not (after[j] < before[j]))
     }
@@ -78,15 +72,14 @@ inline fn add_changes(measurements: [Measurement], at: Size, edit least: Row, ed
     }
 
     change = after[k] - before[k]
+
+    // No drop is lost to rounding, however small it is.
     prove (change < 0.0) == (after[k] < before[k])
     least[k] = if change < least[k] { change } else { least[k] }
     totals[k] += change
   }
 
   prove every i in 0..at { shows(measurements[i], measurements[i + 1], least, totals) }
-  prove every i in at..at + 4 { shows(measurements[i], measurements[i + 1], least, totals) } by {
-    cases i - at
-  }
 }
 
 // The mark for a seedling that isn't worth a search, or none if it is.

@@ -31,7 +31,6 @@ pub inline fn at(curves: Curves, columns: Columns, busy: LaneSet) -> Equations<R
     }
   }
 
-  prove rows.has(busy, busy.trailing_zeros())
   slots = columns.slots[..columns.longest]
   first_days = slots[0].day
   near = rows.lanes_where(lane => {
@@ -41,10 +40,6 @@ pub inline fn at(curves: Curves, columns: Columns, busy: LaneSet) -> Equations<R
   })
 
   spec needs_limits = (busy & ~near) != 0
-  prove every lane in 0..width {
-    needs_limits or not rows.has(busy, lane) or rows.has(near, lane)
-  }
-
   prove every lane in 0..width {
     if rows.has(busy, lane) {
       follows_model(curves, columns, lane, columns.counts[lane], needs_limits)

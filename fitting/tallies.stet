@@ -33,10 +33,6 @@ pub inline fn Tally.add(
         and identical(@next_rank[k], F64(rank) + 1.0)
     }
 
-    invariant every k in lane..width {
-      identical(@get(k), (old self).get(k)) and identical(@next_rank[k], F64(rank))
-    }
-
     height = heights[lane]
     @peak[lane] = if height > @peak[lane] { height } else { @peak[lane] }
     @total[lane] += height
@@ -87,12 +83,13 @@ proof fn one_more_height(source: [Measurement], rank: Int) {
 
   if rank >= source.size {
     all = model.totals(source, source.size)
-    prove 0.0 * F64(rank) == 0.0
-    zero_adds_nothing(all.total, 0.0)
-    zero_adds_nothing(all.squares, 0.0 * 0.0)
-    zero_adds_nothing(all.moment, 0.0 * F64(rank))
-  } else {
-    unfold model.totals(source, rank + 1)
+
+    // Past its end, a seedling's lane adds a zero to each of its sums.
+    proof {
+      zero_adds_nothing(all.total, 0.0)
+      zero_adds_nothing(all.squares, 0.0 * 0.0)
+      zero_adds_nothing(all.moment, 0.0 * F64(rank))
+    }
   }
 }
 

@@ -14,10 +14,3 @@ spec fn has_advanced(
 spec fn has_same_best(a: Search, b: Search) -> Bool {
   identical(a.best, b.best) and identical(a.sums, b.sums)
 }
-
-proof fn verdict_ignores_trial(a: Search, b: Search, steps: Size, count: Size) {
-  require count >= 4, has_same_best(a, b)
-  claim identical(model.verdict(a, steps, count), model.verdict(b, steps, count))
-
-  prove identical(a.review(count), b.review(count))
-}

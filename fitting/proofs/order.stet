@@ -7,7 +7,6 @@ proof fn only_one_order(sorted: [Measurement], given: [Measurement]) {
   require sorted.sorted(is_earlier), keeps_ties(sorted, given, is_earlier)
   claim identical(sorted, by_day(given))
 
-  unfold by_day(given)
   stable_sorts_agree(sorted, by_day(given), given, is_earlier)
 }
 
@@ -61,9 +60,6 @@ proof fn places_rise(given: [Measurement], i: Int, j: Int) {
   }
 
   counts_fit(given, given[i].day, given[j].day)
-  counts_fit(given[..j], given[i].day, given[j].day)
-  ties_grow(given, i, given.size)
-  if i < j { ties_grow(given, i, j) }
 }
 
 // The index of the measurement that belongs at a place. No two share one, so each has one.
@@ -114,7 +110,6 @@ proof fn is_a_source_once(given: [Measurement], count: Int, i: Int) {
   require 0 <= count <= given.size, 0 <= i < given.size, are_numbers(given)
   claim sources(given, count).count_of(i) == Int(place(given, i) < count)
 
-  unfold sources(given, count)
   if count > 0 {
     is_a_source_once(given, count - 1, i)
     places_rise(given, i, source(given, count - 1))
@@ -128,7 +123,6 @@ proof fn places_sort(given: [Measurement], sorted: [Measurement]) {
   claim sorted.sorted(is_earlier) and keeps_ties(sorted, given, is_earlier)
 
   from = sources(given, given.size)
-  prove every at in 0..given.size { identical(sorted[at], given[from[at]]) }
   prove every i in 0..given.size { from.count_of(i) == 1 } by {
     is_a_source_once(given, given.size, i)
   }

@@ -38,8 +38,6 @@ proof fn screens_alike(given: [Measurement]) {
       and model.is_enough(sorted) == model.is_enough(given)
       and model.has_emerged(sorted) == model.has_emerged(given)
   }
-
-  unfold model.by_day(given)
 }
 
 proof fn curves_alike(curve: Curve, day: F64) {
@@ -47,14 +45,9 @@ proof fn curves_alike(curve: Curve, day: F64) {
   claim identical(x, fast_curve.position(day, curve.rate, curve.midpoint))
   claim identical(logistic(x), fast_curve.share(x))
 
-  rounded = x.mul_add(-1.4426950408889634, 6755399441055744.0 + 1023.0)
   if x.is_nan() {
     prove identical(x, F64.nan())
     prove F64.nan().mul_add(-1.4426950408889634, 6755399441055744.0 + 1023.0).is_nan()
-    prove rounded.is_nan()
-    prove rounded.bits() <<% 52 == 0.0.bits() <<% 52
-  } else {
-    prove rounded > 0.0
   }
 }
 

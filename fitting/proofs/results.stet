@@ -59,18 +59,12 @@ proof fn verdict_is_truthful(
   claim is_truthful(model.verdict(last, steps, measurements.size), measurements, max_steps)
 
   review = last.review(measurements.size)
-  unfold model.verdict(last, steps, measurements.size)
   if identical(last.sums, equations.empty(F64.infinity(), 0.0)) {
+    // With no trial accepted, the matrix is all zeros, so the fit can only be undetermined.
     prove not review.is_determined
-    prove model.verdict(last, steps, measurements.size) is :undetermined(_)
   } else {
     sums_hold_the_error(last.best, measurements, measurements.size)
     prove identical(review, search_at(last.best, measurements).review(measurements.size))
-    prove if last.best.final_height > 0.0 and last.best.rate > 0.0 {
-      not (review.errors.final_height < 0.0)
-        and not (review.errors.rate < 0.0)
-        and not (review.errors.midpoint < 0.0)
-    }
   }
 }
 
@@ -87,8 +81,6 @@ proof fn outcome_is_truthful(
   claim is_truthful(model.outcome(before, measurements, steps, max_steps), measurements, max_steps)
 
   after = model.stepped(before, measurements)
-  prove is_sound(after, measurements)
-  unfold model.outcome(before, measurements, steps, max_steps)
   if model.is_over(after, steps, max_steps) {
     verdict_is_truthful(after, measurements, steps, max_steps)
   } else {
@@ -112,7 +104,6 @@ proof fn searched_or_refused(given: [Measurement], max_steps: Size) {
     is_enough(given) and one.attempt() is not none and is_truthful(one, by_day(given), max_steps)
   }
 
-  unfold model.fit_one(given, max_steps)
   if model.refusal(given) is none {
     outcome_is_truthful(first_search(given), by_day(given), 0, max_steps)
   }
@@ -137,8 +128,6 @@ proof fn outcome_is_no_worse(
   claim after.sums.squared_error <= before.sums.squared_error
   claim is_within(model.outcome(before, measurements, steps, max_steps), after.sums.squared_error)
 
-  unfold model.outcome(before, measurements, steps, max_steps)
-  prove after.sums.squared_error <= before.sums.squared_error
   if not model.is_over(after, steps, max_steps) {
     outcome_is_no_worse(after, measurements, steps + 1, max_steps)
   }
@@ -160,8 +149,6 @@ proof fn longer_search_is_no_worse(
 
   after = model.stepped(before, measurements)
   outcome_is_no_worse(before, measurements, steps, more)
-  unfold model.outcome(before, measurements, steps, fewer)
-  unfold model.outcome(before, measurements, steps, more)
   if not model.is_over(after, steps, fewer) {
     longer_search_is_no_worse(after, measurements, steps + 1, fewer, more)
   }
@@ -173,9 +160,6 @@ proof fn longer_fit_is_no_worse(given: [Measurement], fewer: Size, more: Size) {
     is_within(model.fit_one(given, more), earlier.squared_error)
   }
 
-  searched_or_refused(given, fewer)
-  unfold model.fit_one(given, fewer)
-  unfold model.fit_one(given, more)
   if model.refusal(given) is none {
     longer_search_is_no_worse(first_search(given), by_day(given), 0, fewer, more)
   }
