@@ -69,6 +69,23 @@ pub proof fn error_bars_are_earned(batch: [List<Measurement>], i: Size, max_step
   searched_or_refused(batch[i], max_steps)
 }
 
+// A search gets the first mark that applies, so a good fit is never denied its error bars. One that
+// could accept no trial has no equations to be judged by, and is undetermined.
+pub proof fn marks_are_exact(batch: [List<Measurement>], i: Size, max_steps: Size) {
+  require i < batch.size
+
+  one = fit(batch, max_steps)[i]
+  claim if one.attempt() is some(found) {
+    if found.squared_error == F64.infinity() {
+      one is :undetermined(_)
+    } else {
+      is_first_mark(one, found.curve, by_day(batch[i]))
+    }
+  }
+
+  searched_or_refused(batch[i], max_steps)
+}
+
 // No accepted step makes a fit worse, so nor does a longer search.
 pub proof fn more_steps_never_hurt(batch: [List<Measurement>], i: Size, fewer: Size, more: Size) {
   require i < batch.size, fewer <= more
@@ -95,6 +112,18 @@ pub spec fn search_at(curve: Curve, measurements: [Measurement]) -> Search {
     trial: curve,
     damping: 0.0,
   }
+}
+
+// Whether a fit has the one mark that its curve deserves on these measurements.
+pub spec fn is_first_mark(one: Fit, curve: Curve, measurements: [Measurement]) -> Bool {
+  require measurements.size >= 4
+
+  there = search_at(curve, measurements)
+  review = there.review(measurements.size)
+  if not review.is_determined { return one is :undetermined(_) }
+  if not there.has_settled() { return one is :unsettled(_) }
+  if not is_growing(curve) { return one is :not_growing(_) }
+  if are_sizes(review.errors) { one is :settled(_, _) } else { one is :undetermined(_) }
 }
 
 pub spec fn is_growing(curve: Curve) -> Bool {

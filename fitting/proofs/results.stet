@@ -34,7 +34,12 @@ spec fn is_truthful(one: Fit, measurements: [Measurement], max_steps: Size) -> B
 
   has_own_error = identical(found.squared_error, squared_error(found.curve, measurements))
   never_started = one is :undetermined(_) and found.squared_error == F64.infinity()
-  0 <= found.steps <= max_steps and is_marked_right and (has_own_error or never_started)
+  has_first_mark =
+    found.squared_error < F64.infinity() and is_first_mark(one, found.curve, measurements)
+
+  0 <= found.steps <= max_steps
+    and is_marked_right
+    and ((has_own_error and has_first_mark) or never_started)
 }
 
 proof fn sums_hold_the_error(curve: Curve, measurements: [Measurement], count: Int) {
