@@ -60,6 +60,17 @@ test "days may be out of order, or be timestamps" {
   expect is_close((found.curve.midpoint - epoch) / 86_400.0, 2.6180768402 / 0.067359200066, 1e-5)
 }
 
+test "the order of different days changes nothing" {
+  cut = each(1..pasture.size)
+  expect fit_alone(pasture[cut..].reversed() + pasture[..cut]) == fit_alone(pasture)
+}
+
+test "heights whose squares overflow or vanish get no error bars" {
+  scale = each(1e-300, 1e-161, 1e153, 1e300)
+  scaled = pasture.map(m => Measurement { ..m, height: m.height * scale })
+  expect fit_alone(scaled) is :undetermined(_) | :unsettled(_)
+}
+
 test "error bars need four measurements on three days" {
   expect fit_alone(copy pasture[..each(0..4)]) == :too_little_data
   expect fit_alone(measured([5.0; 5], [1.0, 2.0, 3.0, 4.0, 5.0])) == :too_little_data
@@ -78,6 +89,10 @@ test "a measurement that isn't a number is named" {
 test "a search that's cut short is unsettled" {
   limit = each(0..3)
   expect fit_alone(pasture, limit) is :unsettled(found) and found.steps == limit
+}
+
+test "the largest limit on steps changes nothing for a search that settles" {
+  expect fit_alone(pasture, 1 << 56) == fit_alone(pasture)
 }
 
 test "heights that show no S-shaped growth get no error bars" {

@@ -32,6 +32,28 @@ test "the truth is within one standard error about two times in three" {
   for count in covered { expect 1290 <= count <= 1415 }
 }
 
+test "with few measurements, error bars hold the truth as often as Student's t says" {
+  // These are the shares within 1 of zero, for 1, 2 and 5 degrees of freedom.
+  (count, share) = each((4, 0.5), (5, 0.5774), (8, 0.6368))
+  truth = Curve { final_height: 100.0, rate: 0.25, midpoint: 20.0 }
+
+  var rng = random.new(1), covered = [0; 3]
+  fits = seedlings.fit(List.filled_by(2000, _ => List.filled_by(count, i => {
+    day = 8.0 + 30.0 * F64(i) / F64(count - 1)
+    Measurement { day, height: truth.height_at(day) + 0.5 * rng.normal() }
+  })))
+
+  for fit in fits {
+    :settled(found, errors) = fit else panic("every healthy seedling should settle")
+    covered[0] += Int(found.curve.final_height.is_near(truth.final_height, errors.final_height))
+    covered[1] += Int(found.curve.rate.is_near(truth.rate, errors.rate))
+    covered[2] += Int(found.curve.midpoint.is_near(truth.midpoint, errors.midpoint))
+  }
+
+  // Each count has a deviation of about 22.
+  for hits in covered { expect F64(hits).is_near(2000.0 * share, 66.0) }
+}
+
 test "no nearby curve beats a settled one, and nor does the truth" (seed: u32) {
   var rng = random.new(seed)
   truth = made_up.curve(edit rng)
