@@ -4,6 +4,9 @@
 - The spec doesn't say whether a seedling with too little data for error bars should still get a
   curve. It gets none, since a curve through three points fits them exactly and says nothing about
   how wrong it is.
+- Should error bars be widened for a seedling with few measurements? Rule 5's "two times in three"
+  needs about ten or more. With eight it's 64%, with five 58% and with four 50%, as Student's t says.
+  They aren't widened, since the spec asks for standard errors, and NIST's certified ones aren't either.
 
 ## Rules that must always hold
 1. My seedling gets the same result, to the last bit, as the plain version gives it alone, whichever

@@ -52,7 +52,8 @@ its own days, in any order and any units. Leave out a measurement that's missing
 
 The error bars are the usual linearized ones. They take the noise from the seedling's own residuals,
 and assume that it's independent and about the same size on every day. A settled fit can still have
-wide ones, so look at them.
+wide ones, so look at them. Few measurements say little about the noise, so the truth is then within
+one standard error less often than two times in three. With four, it's half the time.
 
 ## The demo and the benchmarks
 Each makes up 50,000 seedlings with 40 measurements each, of which one in twenty has a mishap. In the
@@ -71,23 +72,40 @@ benchmarks, one in five has also missed a few measurements, and one in ten has t
 The results take 72 bytes for each seedling. A batch of over 512 seedlings is shared among the cores.
 
 ## What's proved
-These are about the code for one seedling, which every lane runs.
-- A step is accepted only if its computed squared error is smaller, and a rejected step leaves the
-  best curve and its error as they were. The result holds that curve and that error.
-- A search gets error bars only if it met the stopping rule, on a curve that grows, and they're finite.
-- A seedling whose measurements are finite is refused for too little data exactly when it has fewer
-  than four, or fewer than three different days. The quick screen that spares most seedlings that
-  check never passes such a seedling, or one with no height above zero.
+These hold of `fit` itself, for any batch and any `max_steps`. The claims are in seedlings.stet and
+proved.stet, and the one on a single step is in fitting/search.stet.
+- Each seedling gets one result, in order. It's the same, bit for bit, as that of the plain version
+  in fitting/plain.stet, whichever plants share its batch and wherever it comes in the list. All NaNs
+  count as one value.
+- `fit` always returns, and never panics. A few indexes are still checked at run time, but those
+  checks can't fail.
+- A seedling is marked as not finite, as having too little data or as never emerged exactly when the
+  table above says so, and gets the first of those that applies. The index is that of the first bad
+  measurement. Every other seedling gets a curve.
+- `steps` is at most `max_steps`, and `squared_error` is the computed error of that curve on that
+  seedling. The exception is a search that could accept no curve, not even its guess, as when the
+  squares overflow. That's undetermined, and its error is infinite.
+- Any other search has error bars exactly when, on its own seedling, its curve is determined, meets
+  the stopping rule and grows, and the bars are finite. They're the ones worked out at that curve, and
+  none is negative. Otherwise it gets the first mark that applies, in the order that NOTES.md gives.
+- A step is accepted only if it lowers the squared error, and allowing more steps never gives a
+  larger one.
+
+**Where the proofs stop.** They're about floats as they're computed, with their rounding. They use
+the package's own curve, equations, stopping rule and formula for error bars, so a mistake that was
+made in both those and the plain version would pass. They don't say that a search ever settles, or
+how long a call takes, and they don't cover running out of memory. They trust the compiler and Stet's
+library, which sorts long seedlings and shares the work among cores.
 
 ## What's only tested
-- Every result is the same, bit for bit, as that of the plain version in fitting/plain.stet, in any
-  batch and any order. That's the check on how the proved parts are joined, on moving seedlings and
-  results between lanes, on sorting, and on the quick screen's search for NaNs and disorder.
-  test/full_season.sh runs it on the real vector instructions, with 150,000 seedlings.
-- The arithmetic is right: the exponential, the squared error, the Cholesky solve, and that the
-  stopping rule means a minimum. Fits match NIST's certified values for its Rat42 data, and the truth
-  is within one standard error about two times in three.
-- No input makes it panic or hang. Some indexes and counts are checked at run time.
+- The arithmetic is right: the exponential, the derivatives, the Cholesky solve and the error bars,
+  and that the stopping rule means a minimum. Fits match NIST's certified values for its Rat42 data.
+- Healthy seedlings settle near the truth, and flat, falling or unfinished growth gets no error bars.
+- The truth is within one standard error about two times in three with 40 measurements, and as often
+  as Student's t says with 4, 5 and 8.
+- The built program's vector instructions give the plain version's results. test/full_season.sh
+  compares over 250,000 fits, both with AVX-512 (where the processor has it) and without. They include
+  every size up to 300 measurements, and seedlings of up to 70,002 among short ones.
 
 ## The code
 | In fitting/ | What it does |
@@ -96,6 +114,7 @@ These are about the code for one seedling, which every lane runs.
 | start.stet | Screens a seedling |
 | order.stet | Sorts one that's out of order |
 | columns.stet | Lays out eight seedlings' measurements, with a column for each lane |
+| tallies.stet | Adds up their heights, for the guess |
 | guess.stet | Guesses their curves |
 | lanes.stet | Runs eight searches side by side |
 | sums.stet | Adds up their equations, which takes most of the time |
@@ -104,3 +123,8 @@ These are about the code for one seedling, which every lane runs.
 | equations.stet | The normal equations and their Cholesky solve |
 | search.stet | Damping, accepting a step, stopping and marking the result |
 | plain.stet | The same arithmetic, written separately for one seedling at a time |
+| model.stet | What becomes of one seedling, for claims only. Both versions are proved to match it |
+| proofs/ | Lemmas |
+
+To change the arithmetic, change plain.stet first, and then the fast code and model.stet.
+`stet prove` fails until all three agree.
