@@ -60,6 +60,17 @@ test "days may be out of order, or be timestamps" {
   expect is_close((found.curve.midpoint - epoch) / 86_400.0, 2.6180768402 / 0.067359200066, 1e-5)
 }
 
+test "a harvest long after the other measurements gives the final height" {
+  truth = Curve { final_height: 100.0, rate: each(0.2, 0.25), midpoint: 22.0 }
+  days = List.filled_by(20, day => F64(day)) + [365.0]
+  heights = days.map(day => (10.0 * truth.height_at(day)).round() / 10.0)
+
+  expect fit_alone(measured(days, heights)) is :settled(found, _)
+    and is_close(found.curve.final_height, truth.final_height, 0.01)
+    and is_close(found.curve.rate, truth.rate, 0.01)
+    and is_close(found.curve.midpoint, truth.midpoint, 0.01)
+}
+
 test "the order of different days changes nothing" {
   cut = each(1..pasture.size)
   expect fit_alone(pasture[cut..].reversed() + pasture[..cut]) == fit_alone(pasture)
