@@ -4,16 +4,7 @@
 import random
 import seedlings { Curve, Measurement }
 import ../demo/made_up
-
-fn squared_error(curve: Curve, measurements: [Measurement]) -> F64 {
-  var total = 0.0
-  for m in measurements {
-    height = curve.final_height / (1.0 + (-curve.rate * (m.day - curve.midpoint)).exp())
-    total += (m.height - height).powi(2)
-  }
-
-  total
-}
+import ./least_squares { squared_error }
 
 test "the truth is within one standard error about two times in three" {
   var rng = random.new(1)
