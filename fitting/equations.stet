@@ -6,6 +6,7 @@
 // scaled to be a height (see `moved`). So the matrix doesn't depend on the caller's units.
 
 import ../seedlings { Curve }
+import ./rows { limited }
 
 pub data Vector { a: F64, b: F64, c: F64 }
 
@@ -65,11 +66,15 @@ pub inline fn right_side(sums: Equations<F64>) -> Vector {
 }
 
 // The curve that a solution of its equations leads to.
+//
+// The equations only hold nearby. A long leap can beat a poor guess and yet leave every measurement
+// on a flat part of the curve, from where no step leads back. So a step may at most halve or double
+// the rate, and move the midpoint by 2 / rate.
 pub inline fn moved(curve: Curve, step: Vector) -> Curve {
   Curve {
     final_height: curve.final_height + step.a,
-    rate: curve.rate + curve.rate * (step.b / curve.final_height),
-    midpoint: curve.midpoint - step.c / curve.final_height / curve.rate,
+    rate: curve.rate + curve.rate * limited(step.b / curve.final_height, -0.5, 1.0),
+    midpoint: curve.midpoint - limited(step.c / curve.final_height, -2.0, 2.0) / curve.rate,
   }
 }
 

@@ -7,7 +7,7 @@
 
 import ./columns { Columns }
 import ./model
-import ./rows { Curves, width, zeros }
+import ./rows { Curves, limited, width, zeros }
 import ./tallies { Tally }
 
 type Ranks = [Int; width]
@@ -69,12 +69,6 @@ pub inline fn curves(columns: Columns, tally: Tally) -> Curves {
   }
 
   guesses
-}
-
-// A NaN stays a NaN.
-inline fn limited(x: F64, low: F64, high: F64) -> F64 {
-  lowered = if x > high { high } else { x }
-  if lowered < low { low } else { lowered }
 }
 
 inline fn rank_at(x: F64) -> Int { x.to_int_clamped(0, 1 << 56) }

@@ -178,8 +178,8 @@ fn problem_at(curve: Curve, measurements: [Measurement]) -> Problem {
 fn moved(curve: Curve, step: Vector) -> Curve {
   Curve {
     final_height: curve.final_height + step[0],
-    rate: curve.rate + curve.rate * (step[1] / curve.final_height),
-    midpoint: curve.midpoint - step[2] / curve.final_height / curve.rate,
+    rate: curve.rate + curve.rate * (step[1] / curve.final_height).clamp(-0.5, 1.0),
+    midpoint: curve.midpoint - (step[2] / curve.final_height).clamp(-2.0, 2.0) / curve.rate,
   }
 }
 

@@ -19,6 +19,12 @@ pub inline fn by_lane<T: Any>(item: fn(Lane) -> T) -> [T; width] {
   [item(0), item(1), item(2), item(3), item(4), item(5), item(6), item(7)]
 }
 
+// A clamp that a loop over lanes can hold. A NaN stays a NaN.
+pub inline fn limited(x: F64, low: F64, high: F64) -> F64 {
+  lowered = if x > high { high } else { x }
+  if lowered < low { low } else { lowered }
+}
+
 // A set of lanes, with a bit for each.
 pub type LaneSet = u8
 
