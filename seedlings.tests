@@ -71,6 +71,26 @@ test "a harvest long after the other measurements gives the final height" {
     and is_close(found.curve.midpoint, truth.midpoint, 0.01)
 }
 
+test "readings that are a minute apart get about the fit that they would at one time" {
+  visits = [
+    [-1.0, -1.0, 0.0, -1.0],
+    [8.0, 6.0, 9.0, 8.0],
+    [79.0, 77.0, 81.0, 82.0],
+    [143.0, 143.0, 143.0, 145.0],
+    [148.0, 151.0, 149.0, 151.0],
+  ]
+
+  interval = each(0.0, 1.0 / 1440.0)
+  readings = List.filled_by(20, i => {
+    Measurement { day: F64(i / 4 * 10) + F64(i % 4) * interval, height: visits[i / 4][i % 4] }
+  })
+
+  expect fit_alone(readings) is :settled(found, _)
+    and is_close(found.curve.final_height, 149.85, 0.001)
+    and is_close(found.curve.rate, 0.303, 0.001)
+    and is_close(found.curve.midpoint, 19.58, 0.001)
+}
+
 test "the order of different days changes nothing" {
   cut = each(1..pasture.size)
   expect fit_alone(pasture[cut..].reversed() + pasture[..cut]) == fit_alone(pasture)
