@@ -48,3 +48,31 @@ test "healthy seedlings get good fits, however long before or after the season t
     days
   })
 }
+
+// Adds a visit's readings, which may be from a hundredth of a second to a quarter of an hour apart.
+fn add_visit(edit rng: random.Rng, edit days: List<F64>, day: F64, readings: Int) {
+  interval = if rng.chance(0.1) { 0.0 } else { (10.0).pow(-2.0 - 5.0 * rng.float()) }
+  for i in 0..readings { days.push(day + F64(i) * interval) }
+}
+
+test "healthy seedlings get good fits, however many readings are bunched into a visit" {
+  most_readings = each(3, 12)
+  expect_good_fits((edit rng) => {
+    var days = List<F64>()
+    for day in regular(4.0 + 6.0 * rng.float(), 45.0) {
+      readings = 1 + rng.below(most_readings)
+      add_visit(edit rng, edit days, day, readings)
+    }
+
+    days
+  })
+}
+
+test "healthy seedlings get good fits, though most of their readings are from one visit" {
+  expect_good_fits((edit rng) => {
+    var days = regular(3.0 + 4.0 * rng.float(), 45.0)
+    (day, readings) = (40.0 * rng.float(), 20 + rng.below(20))
+    add_visit(edit rng, edit days, day, readings)
+    days
+  })
+}
