@@ -37,8 +37,13 @@ pub inline fn curves(columns: Columns, tally: Tally) -> Curves {
     // A jump has no area and noise can give it less, but the search needs a slope to start from.
     area = grown - tally.squares[lane] / (tally.peak[lane] * tally.peak[lane])
     span[lane] = limited(area, 0.5, count / 4.0)
-    early[lane] = min(rank_at(middle[lane] - span[lane]), last - 1)
-    late[lane] = min(max(rank_at(middle[lane] + span[lane] + 1.0), early[lane] + 1), last)
+
+    // The minutes between one visit's readings say nothing about the rate. If a visit has k of them
+    // at a share p, they add k * p * (1 - p) to the area, and `middle` is within k * min(p, 1 - p)
+    // of its nearer end. So twice the span reaches another visit.
+    reach = 2.0 * span[lane]
+    early[lane] = min(rank_at(middle[lane] - reach), last - 1)
+    late[lane] = min(max(rank_at(middle[lane] + reach + 1.0), early[lane] + 1), last)
     before[lane] = min(rank_at(middle[lane]), last - 1)
   }
 

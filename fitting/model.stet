@@ -113,18 +113,19 @@ pub spec fn guess(measurements: [Measurement]) -> Curve {
 
   Curve {
     final_height: peak,
-    rate: (if is_falling { -1.0 } else { 1.0 }) / (span * spacing(measurements, middle, span)),
+    rate: (if is_falling { -1.0 } else { 1.0 })
+      / (span * spacing(measurements, middle, 2.0 * span)),
     midpoint: day_at(measurements, middle),
   }
 }
 
-// The days from one measurement to the next, within `span` ranks of `middle`.
-pub spec fn spacing(measurements: [Measurement], middle: F64, span: F64) -> F64 {
+// The days from one measurement to the next, within `reach` ranks of `middle`.
+pub spec fn spacing(measurements: [Measurement], middle: F64, reach: F64) -> F64 {
   require 4 <= measurements.size <= longest_list
 
   last = measurements.size - 1
-  early = (middle - span).to_int_clamped(0, last - 1)
-  late = (middle + span + 1.0).to_int_clamped(early + 1, last)
+  early = (middle - reach).to_int_clamped(0, last - 1)
+  late = (middle + reach + 1.0).to_int_clamped(early + 1, last)
   (from, to) = if measurements[early].day < measurements[late].day {
     (early, late)
   } else {

@@ -120,8 +120,8 @@ fn first_guess(measurements: [Measurement]) -> Curve {
   width = (grown - squares / (peak * peak)).clamp(0.5, F64(measurements.size) / 4.0)
   is_falling = moment < total * F64(last) / 2.0
   middle = if is_falling { grown - 0.5 } else { F64(measurements.size) - 0.5 - grown }
-  early = (middle - width).to_int_clamped(0, last - 1)
-  late = (middle + width + 1.0).to_int_clamped(early + 1, last)
+  early = (middle - 2.0 * width).to_int_clamped(0, last - 1)
+  late = (middle + 2.0 * width + 1.0).to_int_clamped(early + 1, last)
   (from, to) = if measurements[early].day < measurements[late].day {
     (early, late)
   } else {
