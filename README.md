@@ -55,6 +55,13 @@ and assume that it's independent and about the same size on every day. A settled
 wide ones, so look at them. Few measurements say little about the noise, so the truth is then within
 one standard error less often than two times in three. With four, it's half the time.
 
+**Don't trust the error bars of a seedling that was still speeding up when it was last measured.**
+Noise in its last few heights can look like the end of its growth. It then settles on a final height
+that's far too low, and the bars can be narrow. One more measurement at harvest avoids that.
+
+Each search starts from one guess, and finds the best curve near it. If the measurements miss most of
+the growth, a quite different curve may fit better.
+
 ## The demo and the benchmarks
 Each makes up 50,000 seedlings with 40 measurements each, of which one in twenty has a mishap. In the
 benchmarks, one in five has also missed a few measurements, and one in ten has them shuffled.
@@ -85,22 +92,24 @@ proved.stet, and the one on a single step is in fitting/search.stet.
 - `steps` is at most `max_steps`, and `squared_error` is the computed error of that curve on that
   seedling. The exception is a search that could accept no curve, not even its guess, as when the
   squares overflow. That's undetermined, and its error is infinite.
-- Any other search has error bars exactly when, on its own seedling, its curve is determined, meets
-  the stopping rule and grows, and the bars are finite. They're the ones worked out at that curve, and
-  none is negative. Otherwise it gets the first mark that applies, in the order that NOTES.md gives.
+- Any other search gets the first mark that applies to its curve, in the order that NOTES.md gives.
+  If none does, it has error bars. They're worked out at that curve, and are finite and not negative.
 - A step is accepted only if it lowers the squared error, and allowing more steps never gives a
   larger one.
 
 **Where the proofs stop.** They're about floats as they're computed, with their rounding. They use
 the package's own curve, equations, stopping rule and formula for error bars, so a mistake that was
-made in both those and the plain version would pass. They don't say that a search ever settles, or
-how long a call takes, and they don't cover running out of memory. They trust the compiler and Stet's
-library, which sorts long seedlings and shares the work among cores.
+made in both those and the plain version would pass. They don't say that a search ever accepts a
+curve or settles, that a settled curve is the best one, or how often its error bars hold the truth.
+They don't cover time, or running out of memory. They trust the compiler and Stet's library, which
+sorts long seedlings and shares the work among cores.
 
 ## What's only tested
 - The arithmetic is right: the exponential, the derivatives, the Cholesky solve and the error bars,
   and that the stopping rule means a minimum. Fits match NIST's certified values for its Rat42 data.
-- Healthy seedlings settle near the truth, and flat, falling or unfinished growth gets no error bars.
+- Healthy seedlings settle, on a curve that fits at least as well as the true one. The schedules
+  include readings that are bunched into visits, and days long before or after the season.
+- Flat, falling or unfinished growth gets no error bars if it has no noise. With noise, it may.
 - The truth is within one standard error about two times in three with 40 measurements, and as often
   as Student's t says with 4, 5 and 8.
 - The built program's vector instructions give the plain version's results. test/full_season.sh
