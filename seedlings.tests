@@ -134,6 +134,14 @@ test "heights that show no S-shaped growth get no error bars" {
   expect fit_alone(daily([9.9, 9.5, 8.9, 7.2, 5.0, 2.8, 1.1, 0.5])) is :not_growing(_)
 }
 
+// The first sixteen days of a seedling that's heading for 120 mm.
+const barely_emerged =
+  daily([0.1, 1.1, 1.3, -0.8, 1.8, 1.1, -1.1, -2.1, -1.6, -0.2, 2.0, 4.6, 6.2, 9.6, 9.9, 11.5])
+
+test "noise that looks like the end of growth gets no error bars" {
+  expect fit_alone(barely_emerged) is not :settled(_, _)
+}
+
 expect fit([]) == []
 
 test "fits stay in order when the seedlings are shared out among cores" {
