@@ -69,6 +69,16 @@ pub proof fn error_bars_are_earned(batch: [List<Measurement>], i: Size, max_step
   searched_or_refused(batch[i], max_steps)
 }
 
+// Error bars only go with measurements that show the growth.
+pub proof fn error_bars_need_growth(batch: [List<Measurement>], i: Size, max_steps: Size) {
+  require i < batch.size
+  claim if fit(batch, max_steps)[i] is :settled(found, errors) {
+    shows_growth(found.curve, errors, batch[i])
+  }
+
+  searched_or_refused(batch[i], max_steps)
+}
+
 // A search gets the first mark that applies, so a good fit is never denied its error bars. One that
 // could accept no trial has no equations to be judged by, and is undetermined.
 pub proof fn marks_are_exact(batch: [List<Measurement>], i: Size, max_steps: Size) {
@@ -124,6 +134,17 @@ pub spec fn is_first_mark(one: Fit, curve: Curve, measurements: [Measurement]) -
   if not there.has_settled() { return one is :unsettled(_) }
   if not is_growing(curve) { return one is :not_growing(_) }
   if are_sizes(review.errors) { one is :settled(_, _) } else { one is :undetermined(_) }
+}
+
+// Whether a seedling was measured at least two standard errors past its midpoint, and its rate is
+// known to within a quarter. The measurements may be in any order.
+pub spec fn shows_growth(
+  curve: Curve,
+  errors: seedlings.StandardErrors,
+  measurements: [Measurement],
+) -> Bool {
+  4.0 * errors.rate <= curve.rate
+    and any m in measurements { curve.midpoint + 2.0 * errors.midpoint <= m.day }
 }
 
 pub spec fn is_growing(curve: Curve) -> Bool {

@@ -45,6 +45,30 @@ test "with few measurements, error bars hold the truth as often as Student's t s
   for hits in covered { expect F64(hits).is_near(2000.0 * share, 66.0) }
 }
 
+test "however early the measuring stops, under one seedling in 100 gets bars that are far out" {
+  days = each(8, 12, 16, 20)
+  var rng = random.new(4), misled = 0
+  truths = List.filled_by(2000, _ => made_up.curve(edit rng))
+  fits = seedlings.fit(truths.map(truth => copy made_up.measure(edit rng, truth, 2.0)[..days]))
+
+  for i, truth in truths {
+    :settled(found, errors) = fits[i] else continue
+    reach = 10.0 * errors.final_height
+    misled += Int(not found.curve.final_height.is_near(truth.final_height, reach))
+  }
+
+  expect misled < 20
+}
+
+test "under one seedling in 100 gets error bars for heights that are only noise" {
+  var rng = random.new(5)
+  fits = seedlings.fit(List.filled_by(1000, _ => List.filled_by(made_up.days_in_season, day => {
+    Measurement { day: F64(day), height: 3.0 + rng.normal() }
+  })))
+
+  expect fits.count(fit => fit is :settled(_, _)) < 10
+}
+
 test "no nearby curve beats a settled one, and nor does the truth" (seed: u32) {
   var rng = random.new(seed)
   truth = made_up.curve(edit rng)
