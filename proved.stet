@@ -69,11 +69,16 @@ pub proof fn error_bars_are_earned(batch: [List<Measurement>], i: Size, max_step
   searched_or_refused(batch[i], max_steps)
 }
 
-// Error bars only go with measurements that show the growth.
+// Error bars only go with measurements that show the growth, and only those that don't are called
+// inconclusive.
 pub proof fn error_bars_need_growth(batch: [List<Measurement>], i: Size, max_steps: Size) {
   require i < batch.size
-  claim if fit(batch, max_steps)[i] is :settled(found, errors) {
-    shows_growth(found.curve, errors, batch[i])
+
+  one = fit(batch, max_steps)[i]
+  claim if one is :settled(found, errors) { shows_growth(found.curve, errors, batch[i]) }
+  claim if one is :inconclusive(found) {
+    review = search_at(found.curve, by_day(batch[i])).review(batch[i].size)
+    not shows_growth(found.curve, review.errors, batch[i])
   }
 
   searched_or_refused(batch[i], max_steps)
@@ -133,7 +138,9 @@ pub spec fn is_first_mark(one: Fit, curve: Curve, measurements: [Measurement]) -
   if not review.is_determined { return one is :undetermined(_) }
   if not there.has_settled() { return one is :unsettled(_) }
   if not is_growing(curve) { return one is :not_growing(_) }
-  if are_sizes(review.errors) { one is :settled(_, _) } else { one is :undetermined(_) }
+  if not are_sizes(review.errors) { return one is :undetermined(_) }
+  if not shows_growth(curve, review.errors, measurements) { return one is :inconclusive(_) }
+  one is :settled(_, _)
 }
 
 // Whether a seedling was measured at least two standard errors past its midpoint, and its rate is

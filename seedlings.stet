@@ -43,6 +43,9 @@ pub type Fit =
   | undetermined(Attempt)
   // The search settled on a curve that falls, or that lies below zero.
   | not_growing(Attempt)
+  // The measurements don't show the growth. They end less than two standard errors past the
+  // midpoint, or leave the rate with a standard error of over a quarter of it.
+  | inconclusive(Attempt)
   // No height is above zero.
   | never_emerged
   // Error bars need at least four measurements, on at least three different days.
@@ -53,7 +56,8 @@ pub type Fit =
 // The best curve that was found, whether or not it can be trusted, or none if there was no search.
 pub fn Fit.attempt(self) -> Attempt? {
   match self {
-    :settled(found, _) | :unsettled(found) | :undetermined(found) | :not_growing(found) => found
+    :settled(found, _) => found
+    :unsettled(found) | :undetermined(found) | :not_growing(found) | :inconclusive(found) => found
     :never_emerged | :too_little_data | :not_finite(_) => none
   }
 }

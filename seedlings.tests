@@ -106,7 +106,8 @@ test "error bars need four measurements on three days" {
   expect fit_alone(copy pasture[..each(0..4)]) == :too_little_data
   expect fit_alone(measured([5.0; 5], [1.0, 2.0, 3.0, 4.0, 5.0])) == :too_little_data
   expect fit_alone(measured([1.0, 9.0, 1.0, 9.0], [1.0, 8.0, 2.0, 9.0])) == :too_little_data
-  expect fit_alone(measured([1.0, 9.0, 1.0, 5.0], [1.0, 9.0, 2.0, 5.0])) is :settled(_, _)
+  expect fit_alone(measured([1.0, 9.0, 1.0, 5.0], [1.0, 9.0, 2.0, 5.0])) is :inconclusive(_)
+  expect fit_alone(measured([1.0, 9.0, 1.0, 5.0], [1.4, 9.0, 1.5, 5.0])) is :settled(_, _)
 }
 
 test "a measurement that isn't a number is named" {
@@ -139,7 +140,65 @@ const barely_emerged =
   daily([0.1, 1.1, 1.3, -0.8, 1.8, 1.1, -1.1, -2.1, -1.6, -0.2, 2.0, 4.6, 6.2, 9.6, 9.9, 11.5])
 
 test "noise that looks like the end of growth gets no error bars" {
-  expect fit_alone(barely_emerged) is not :settled(_, _)
+  expect fit_alone(barely_emerged) is :inconclusive(found)
+    and found.curve.final_height.to_fixed(1) == "11.2"
+    and found.curve.rate.to_fixed(2) == "1.15"
+    and found.curve.midpoint.to_fixed(1) == "11.6"
+}
+
+test "a search that's cut short is unsettled, though it would have been inconclusive" {
+  expect fit_alone(barely_emerged, 1) is :unsettled(_)
+}
+
+// Its rate is known well enough, but two standard errors past its midpoint is day 15.9.
+const still_growing =
+  daily([0.8, 0.2, 1.2, 1.2, 1.7, 1.4, 1.9, 1.8, 5.1, 3.0, 6.7, 10.3, 10.7, 19.7, 19.4, 23.1])
+
+test "measurements that end too near the midpoint are inconclusive" {
+  expect fit_alone(still_growing) is :inconclusive(found)
+    and found.curve.final_height.to_fixed(1) == "34.2"
+    and found.curve.rate.to_fixed(3) == "0.425"
+    and found.curve.midpoint.to_fixed(2) == "13.17"
+}
+
+test "a harvest earns error bars, wherever it comes in the list" {
+  var harvested = copy still_growing
+  harvested.insert(each(0, 7, 16), Measurement { day: 60.0, height: 130.0 })
+  :settled(found, errors) = fit_alone(harvested) else panic("it should settle")
+
+  expect found.curve.final_height.to_fixed(1) == "130.0"
+    and errors.final_height.to_fixed(1) == "1.6"
+  expect found.curve.rate.to_fixed(3) == "0.280" and errors.rate.to_fixed(3) == "0.023"
+  expect found.curve.midpoint.to_fixed(1) == "20.2" and errors.midpoint.to_fixed(1) == "0.6"
+}
+
+test "even exact heights are inconclusive until they pass the midpoint" {
+  truth = Curve { final_height: 100.0, rate: 0.3, midpoint: 20.0 }
+  heights = List.filled_by(22, day => truth.height_at(F64(day)))
+
+  expect fit_alone(daily(heights)) is :settled(_, _)
+  expect fit_alone(daily(heights[..20])) is :inconclusive(found)
+    and found.curve.final_height.to_fixed(3) == "100.000"
+    and found.curve.rate.to_fixed(6) == "0.300000"
+    and found.curve.midpoint.to_fixed(4) == "20.0000"
+}
+
+const every_fourth_day = [0.0, 4.0, 8.0, 12.0, 16.0, 20.0, 24.0, 28.0]
+
+test "heights that are only noise are inconclusive" {
+  heights = [2.1, 2.9, 2.4, 3.6, 2.8, 3.9, 2.7, 3.4]
+  expect fit_alone(measured(every_fourth_day, heights)) is :inconclusive(found)
+    and found.curve.final_height.to_fixed(2) == "3.28"
+}
+
+test "a whole season is settled, and in reverse it isn't growing" {
+  heights = [2.1, 6.0, 17.9, 41.2, 66.3, 81.0, 86.8, 89.5]
+  :settled(found, errors) =
+    fit_alone(measured(every_fourth_day, heights)) else panic("it should settle")
+
+  expect found.curve.final_height.to_fixed(1) == "89.9" and errors.final_height.to_fixed(1) == "0.3"
+  expect found.curve.rate.to_fixed(3) == "0.302" and errors.rate.to_fixed(3) == "0.003"
+  expect fit_alone(measured(every_fourth_day, heights.reversed())) is :not_growing(_)
 }
 
 expect fit([]) == []

@@ -8,6 +8,7 @@ table outcome(fit: Fit) -> Str {
   :unsettled(_)    => "didn't settle"
   :undetermined(_) => "undetermined"
   :not_growing(_)  => "not growing"
+  :inconclusive(_) => "inconclusive"
   :never_emerged   => "never emerged"
   :too_little_data => "too little data"
   :not_finite(_)   => "bad measurement"

@@ -7,7 +7,7 @@ import ./equations { Equations }
 import ./guess
 import ./model { Job }
 import ./order
-import ./rows { Lane, LaneSet, Reviews, Row, Searches, sums_in, width }
+import ./rows { Lane, LaneSet, Reviews, Row, Searches, sums_in, width, zeros }
 import ./search { Search }
 import ./sums
 
@@ -38,7 +38,11 @@ pub type Lanes {
   searches: Searches = Searches {},
   steps: [Size; width] = [0; width],
   owners: [Size; width] = [0; width],  // The index of each lane's seedling.
-  counts: [Size; width] = [4; width],  // A result keeps this when it leaves its measurements.
+
+  // A result keeps these when it leaves its measurements.
+  counts: [Size; width] = [4; width],
+  last_days: Row = zeros,
+
   columns: Columns = Columns.new(),
   pub readonly searching: LaneSet = 0,
   stopped: LaneSet = 0,  // These keep their results until they're reported.
@@ -58,6 +62,7 @@ pub type Lanes {
 spec fn Lanes.is_on_course(self, lane: Lane) -> Bool {
   @columns.is_ready(lane)
     and @counts[lane] == @columns.counts[lane]
+    and identical(@last_days[lane], @columns.last_days[lane])
     and @steps[lane] <= @job.max_steps
     and @job.expects(
       @owners[lane],
@@ -67,7 +72,10 @@ spec fn Lanes.is_on_course(self, lane: Lane) -> Bool {
 
 spec fn Lanes.has_arrived(self, lane: Lane) -> Bool {
   @counts[lane] >= 4
-    and @job.expects(@owners[lane], model.verdict(@searches.get(lane), @steps[lane], @counts[lane]))
+    and @job.expects(
+      @owners[lane],
+      model.verdict(@searches.get(lane), @steps[lane], @counts[lane], @last_days[lane]),
+    )
 }
 
 // Whether a seedling is in one of the lanes, and has yet to be reported.
@@ -152,6 +160,7 @@ pub simd fn Lanes.begin(
   for lane in 0..width { @searches.set(lane, search.begin(guesses.get(lane))) }
   @steps = [0; width]
   @counts = @columns.counts
+  @last_days = @columns.last_days
   @searching = rows.lanes_where(lane => lane < group.size)
 
   prove every lane in 0..group.size { @is_on_course(lane) } by {
@@ -312,8 +321,12 @@ pub simd fn Lanes.report(edit self, edit fits: [Fit]) {
     }
 
     lane = rows.remove_first(edit rest)
-    fit = @searches.get(lane).verdict(@steps[lane], @counts[lane], reviews.get(lane))
-    prove identical(fit, model.verdict(@searches.get(lane), @steps[lane], @counts[lane]))
+    fit = @searches.get(lane)
+      .verdict(@steps[lane], @counts[lane], @last_days[lane], reviews.get(lane))
+    prove identical(
+      fit,
+      model.verdict(@searches.get(lane), @steps[lane], @counts[lane], @last_days[lane]),
+    )
     fits[@owners[lane]] = fit
   }
 
@@ -337,6 +350,7 @@ pub simd fn Lanes.adopt(edit self, edit other: Lanes, from: Lane) {
   swap(edit @steps[lane], edit other.steps[from])
   swap(edit @owners[lane], edit other.owners[from])
   swap(edit @counts[lane], edit other.counts[from])
+  swap(edit @last_days[lane], edit other.last_days[from])
 
   other.searching &= ~rows.only(from)
   other.stopped |= if rows.has(@stopped, lane) { rows.only(from) } else { 0 }

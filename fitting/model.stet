@@ -180,13 +180,20 @@ pub spec fn is_over(current: Search, steps: Size, max_steps: Size) -> Bool {
   current.has_settled() or current.is_stuck() or steps >= max_steps
 }
 
+// The day of the last measurement, which is the latest if they're in order.
+pub spec fn last_day(measurements: [Measurement]) -> F64 {
+  require measurements.size > 0
+
+  measurements[measurements.size - 1].day
+}
+
 // The fit that a search gives if it stops now.
-pub spec fn verdict(last: Search, steps: Size, count: Size) -> Fit {
+pub spec fn verdict(last: Search, steps: Size, count: Size, latest: F64) -> Fit {
   opaque
 
   require count >= 4
 
-  last.verdict(steps, count, last.review(count))
+  last.verdict(steps, count, latest, last.review(count))
 }
 
 // The fit that a search comes to in the end, if it has taken `steps` so far.
@@ -202,7 +209,10 @@ pub spec fn outcome(
   decreases max(max_steps - steps, 0)
 
   after = stepped(before, measurements)
-  if is_over(after, steps, max_steps) { return verdict(after, steps, measurements.size) }
+  if is_over(after, steps, max_steps) {
+    return verdict(after, steps, measurements.size, last_day(measurements))
+  }
+
   outcome(after, measurements, steps + 1, max_steps)
 }
 

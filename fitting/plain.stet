@@ -49,6 +49,7 @@ fn fit_one(given: [Measurement], max_steps: Size) -> Fit {
 
   var curve = first_guess(measurements), trial = curve, damping = 0.001, steps: Size = 0
   var problem = Problem { squared_error: F64.infinity(), normal: [zeros; 3], gradient: zeros }
+  last_day = measurements[measurements.size - 1].day
   prove model.refusal(given) is none
   loop {
     spec before = as_search(curve, problem, trial, damping)
@@ -70,12 +71,12 @@ fn fit_one(given: [Measurement], max_steps: Size) -> Fit {
     spec after = as_search(curve, problem, next_trial(curve, problem, damping), damping)
     prove identical(after, model.stepped(before, measurements))
     proof unfold model.outcome(before, measurements, steps, max_steps)
-    proof stops_alike(after, problem, steps, measurements.size)
+    proof stops_alike(after, problem, steps, measurements.size, last_day)
 
     is_settled = is_minimum(curve, problem)
     if is_settled or damping > 1e9 or steps == max_steps {
       attempt = Attempt { curve, squared_error: problem.squared_error, steps }
-      return verdict(attempt, problem, is_settled, measurements.size)
+      return verdict(attempt, problem, is_settled, measurements.size, last_day)
     }
 
     trial = moved(curve, solve(factor(problem.normal, damping), problem.gradient))
@@ -239,7 +240,13 @@ fn is_minimum(curve: Curve, problem: Problem) -> Bool {
   is_positive_definite(factors) and inverse_form(factors, problem.gradient) < negligible
 }
 
-fn verdict(attempt: Attempt, problem: Problem, is_settled: Bool, count: Size) -> Fit {
+fn verdict(
+  attempt: Attempt,
+  problem: Problem,
+  is_settled: Bool,
+  count: Size,
+  last_day: F64,
+) -> Fit {
   factors = factor(problem.normal, 0.0)
   spreads = [
     inverse_form(factors, [1.0, 0.0, 0.0]),
@@ -267,6 +274,10 @@ fn verdict(attempt: Attempt, problem: Problem, is_settled: Bool, count: Size) ->
       and errors.rate.is_finite()
       and errors.midpoint.is_finite()) {
     return :undetermined(attempt)
+  }
+
+  if not (curve.midpoint + 2.0 * errors.midpoint <= last_day and 4.0 * errors.rate <= curve.rate) {
+    return :inconclusive(attempt)
   }
 
   :settled(attempt, errors)

@@ -22,6 +22,11 @@ const negligible_height = 1e-9
 // recognition.
 const hopeless_variance = 1e12
 
+// Noise in the last few heights can look like the end of growth. So error bars need a measurement
+// this many standard errors past the midpoint, and a rate that's this many above zero.
+const midpoint_margin = 2.0
+const rate_margin = 4.0
+
 pub data Search {
   best: Curve,
   sums: Equations<F64>,  // These are at `best`.
@@ -124,8 +129,9 @@ proof fn signs_hold(variance: F64, spread: F64, curve: Curve) {
   prove not (variance.sqrt() < 0.0)
 }
 
-// The result of a search over `_count` measurements that has stopped, given its own review.
-pub inline fn Search.verdict(self, steps: Int, _count: Size, review: Review) -> Fit {
+// The result of a search that has stopped, given its own review. It was over `_count` measurements,
+// of which the latest was on `last_day`.
+pub inline fn Search.verdict(self, steps: Int, _count: Size, last_day: F64, review: Review) -> Fit {
   proved require _count >= 4, identical(review, @review(_count))
 
   // Error bars only go with a search that has settled, on a curve that grows, and they're finite.
@@ -155,6 +161,10 @@ pub inline fn Search.verdict(self, steps: Int, _count: Size, review: Review) -> 
   if not (final_height.is_finite() and rate.is_finite() and midpoint.is_finite()) {
     return :undetermined(attempt)
   }
+
+  is_past_midpoint = @best.midpoint + midpoint_margin * midpoint <= last_day
+  is_rate_known = rate_margin * rate <= @best.rate
+  if not (is_past_midpoint and is_rate_known) { return :inconclusive(attempt) }
 
   :settled(attempt, review.errors)
 }

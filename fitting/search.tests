@@ -6,7 +6,9 @@ fn sums(squared_error: F64, pull: F64) -> Equations<F64> {
   Equations { ..equations.empty(squared_error, 0.0), a: pull, aa: 4.0, bb: 4.0, cc: 4.0 }
 }
 
-fn Search.outcome(self, steps: Int, count: Size) -> Fit { @verdict(steps, count, @review(count)) }
+fn Search.outcome(self, steps: Int, count: Size, last_day: F64 = 10.0) -> Fit {
+  @verdict(steps, count, last_day, @review(count))
+}
 
 test "a better trial is accepted, and eases the damping" {
   first = begin(guess).advance(sums(9.0, 4.0))
@@ -48,4 +50,12 @@ test "error bars are in each parameter's own units" {
 test "an error bar that overflows isn't reported" {
   slow = Curve { ..guess, rate: 1e-320 }
   expect begin(slow).advance(sums(9.0, 0.0)).outcome(0, 4) is :undetermined(_)
+}
+
+test "a fit that's exactly at both limits keeps its error bars" {
+  // The rate is 2 ± 0.5, and the midpoint is 5 ± 0.125.
+  at_limits = begin(guess).advance(sums(25.0, 0.0))
+  expect at_limits.outcome(0, 4, last_day: 5.25) is :settled(_, _)
+  expect at_limits.outcome(0, 4, last_day: 5.249999) is :inconclusive(_)
+  expect begin(guess).advance(sums(25.000001, 0.0)).outcome(0, 4) is :inconclusive(_)
 }

@@ -42,6 +42,21 @@ test "an untidy season gets the plain version's fits, though stragglers pile up"
   expect exactly(seedlings.fit(season)) == exactly(plain.fit(season, 100))
 }
 
+test "each seedling is judged by its own last day, though stragglers change lanes" {
+  var rng = random.new(7)
+  batch = List.filled_by(200, _ => {
+    truth = made_up.curve(edit rng)
+    var measurements = made_up.measure(edit rng, truth, 2.0)
+    measurements.truncate(12 + rng.below(20))
+    measurements
+  })
+
+  fits = seedlings.fit(batch)
+  expect fits.count(fit => fit is :settled(_, _)) > 50
+  expect fits.count(fit => fit is :inconclusive(_)) > 50
+  expect exactly(fits) == exactly(plain.fit(batch, 100))
+}
+
 test "a long seedling among short ones changes no fit, whether it comes early or late" {
   size = each(128, 129, 1001)
   var rng = random.new(size), batch = made_up.untidy_season(6, 24)

@@ -74,19 +74,19 @@ proof fn forms_alike(problem: Problem, v: Vector) {
   prove if factors.inverse_pivots[0] > 0.0 { identical(0.0 + first, first) }
 }
 
-proof fn stops_alike(last: Search, problem: Problem, steps: Size, count: Size) {
+proof fn stops_alike(last: Search, problem: Problem, steps: Size, count: Size, last_day: F64) {
   require count >= 4, identical(last.sums, problem.sums())
 
   attempt = Attempt { curve: last.best, squared_error: problem.squared_error, steps }
   claim is_minimum(last.best, problem) == last.has_settled()
   claim identical(
-    verdict(attempt, problem, last.has_settled(), count),
-    model.verdict(last, steps, count),
+    verdict(attempt, problem, last.has_settled(), count, last_day),
+    model.verdict(last, steps, count, last_day),
   )
 
   forms_alike(problem, problem.gradient)
   forms_alike(problem, [1.0, 0.0, 0.0])
   forms_alike(problem, [0.0, 1.0, 0.0])
   forms_alike(problem, [0.0, 0.0, 1.0])
-  unfold model.verdict(last, steps, count)
+  unfold model.verdict(last, steps, count, last_day)
 }

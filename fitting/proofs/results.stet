@@ -52,6 +52,11 @@ proof fn sums_hold_the_error(curve: Curve, measurements: [Measurement], count: I
   if count > 0 { sums_hold_the_error(curve, measurements, count - 1) }
 }
 
+proof fn last_day_is_latest(measurements: [Measurement], day: F64) {
+  require measurements.size > 0, model.is_tidy(measurements)
+  claim (day <= model.last_day(measurements)) == any m in measurements { day <= m.day }
+}
+
 proof fn verdict_is_truthful(
   last: Search,
   measurements: [Measurement],
@@ -60,8 +65,13 @@ proof fn verdict_is_truthful(
 ) {
   require 4 <= measurements.size <= model.longest_list,
     steps <= max_steps,
+    model.is_tidy(measurements),
     is_sound(last, measurements)
-  claim is_truthful(model.verdict(last, steps, measurements.size), measurements, max_steps)
+  claim is_truthful(
+    model.verdict(last, steps, measurements.size, model.last_day(measurements)),
+    measurements,
+    max_steps,
+  )
 
   review = last.review(measurements.size)
   if identical(last.sums, equations.empty(F64.infinity(), 0.0)) {
@@ -69,6 +79,7 @@ proof fn verdict_is_truthful(
     prove not review.is_determined
   } else {
     sums_hold_the_error(last.best, measurements, measurements.size)
+    last_day_is_latest(measurements, last.best.midpoint + 2.0 * review.errors.midpoint)
     prove identical(review, search_at(last.best, measurements).review(measurements.size))
   }
 }
@@ -81,6 +92,7 @@ proof fn outcome_is_truthful(
 ) {
   require 4 <= measurements.size <= model.longest_list,
     steps <= max_steps,
+    model.is_tidy(measurements),
     is_sound(before, measurements)
   decreases max_steps - steps
   claim is_truthful(model.outcome(before, measurements, steps, max_steps), measurements, max_steps)
