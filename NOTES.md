@@ -1,30 +1,18 @@
 # Notes
 
-## Open questions
-- Should a seedling get error bars if its growth hasn't clearly slowed? Today it can, and rule 5 then
-  fails. Of the demo's healthy seedlings cut off after 16 days, 67% settle, and 13% of those have a
-  final height over ten standard errors from the truth. After 25 days, under 0.1% do. Refusing wide
-  bars doesn't cure it. Refusing a curve that doesn't clearly beat plain exponential growth removes
-  over nine in ten of those, but needs a second search, and denies bars to two thirds of what settles.
-- Should a search try a second guess? With one, it can settle on a curve that isn't the best, against
-  rule 5, when the measurements miss most of the growth. With one record 100 days before the season
-  and no more until day 22, about 2% of the demo's seedlings do. A second would about double the time.
-- The spec doesn't say whether a seedling with too little data for error bars should still get a
-  curve. It gets none, since a curve through three points fits them exactly and says nothing about
-  how wrong it is.
-- Should error bars be widened for a seedling with few measurements? Rule 5's "two times in three"
-  needs about ten or more. With eight it's 64%, with five 58% and with four 50%, as Student's t says.
-  They aren't widened, since the spec asks for standard errors, and NIST's certified ones aren't either.
-
 ## Rules that must always hold
 1. My seedling gets the same result, to the last bit, as the plain version gives it alone, whichever
    plants share its batch and wherever it comes in the list.
 2. A step that is accepted never makes my seedling's fit worse.
 3. A fit that didn't settle is marked, and never comes with error bars.
-4. A seedling with too little data for error bars is marked.
-5. A settled fit is a least-squares fit, and its error bars are honest: the truth is within one
-   standard error about two times in three.
+4. A seedling with too little data for error bars is marked, and gets no curve.
+5. A settled fit is the least-squares fit near its one guess, and there's no second guess. Its error
+   bars are standard errors, and aren't widened. They hold the truth about two times in three with
+   many measurements, and as often as Student's t says with few. README.md gives the limits.
 6. I get one result for each seedling, in order, and one bad seedling can't crash or hang the batch.
+7. If my seedling has error bars, it was measured at least two standard errors past its midpoint, and
+   its rate is known to within a quarter. Unfinished growth gets this rule, and no second search.
+8. A fit is inconclusive only if it fails one of those two tests, and no earlier mark applies.
 
 ## Other rules that a user would notice
 - A search has settled when an undamped step would remove less than 1e-8 of the squared error, or
@@ -34,12 +22,15 @@
 - A step at most halves or doubles the rate, and moves the midpoint by at most 2 / rate. So the guess
   decides whether the rate is positive or negative.
 - A seedling gets the first mark that applies: not finite, too little data, never emerged,
-  undetermined, unsettled, not growing.
+  undetermined, unsettled, not growing, inconclusive.
+- Rule 7's tests are `midpoint + 2 * error <= latest day` and `4 * error <= rate`, in floats, on the
+  numbers that a settled fit returns. So a fit whose midpoint is on its latest day, to within
+  rounding, may go either way.
 - A fit is undetermined if noise of a millionth of its final height would give the final height or the
   rate a standard error as large as itself, or the midpoint one of 1 / rate. It's judged where the
   search stopped.
-- Heights that are only noise around a constant settle up to about one time in four. The error bar on
-  the rate is then nearly always over half the rate, and usually larger than it.
+- Heights that are only noise around a constant are inconclusive up to about one time in four. They
+  settle about one time in 100 with four measurements, and one in 10,000 with eight.
 - Heights with no noise get error bars near zero, which leave out the stopping rule's own 1e-9.
 - Negative heights are fitted like any others, since noise can put a small seedling below zero.
   Outliers aren't discarded.

@@ -43,6 +43,7 @@ its own days, in any order and any units. Leave out a measurement that's missing
 | `:unsettled(found)` | The search ran out of steps or got stuck, as it may if growth hasn't yet slowed. |
 | `:undetermined(found)` | Very different curves fit just as well, as when the heights never change. |
 | `:not_growing(found)` | The best curve falls, or lies below zero. |
+| `:inconclusive(found)` | The measurements don't show the growth. Measure for longer, earlier or more often. |
 | `:never_emerged` | No height is above zero. |
 | `:too_little_data` | There are fewer than four measurements, or fewer than three different days. |
 | `:not_finite(index)` | That measurement holds a NaN or an infinity. |
@@ -55,9 +56,19 @@ and assume that it's independent and about the same size on every day. A settled
 wide ones, so look at them. Few measurements say little about the noise, so the truth is then within
 one standard error less often than two times in three. With four, it's half the time.
 
-**Don't trust the error bars of a seedling that was still speeding up when it was last measured.**
-Noise in its last few heights can look like the end of its growth. It then settles on a final height
-that's far too low, and the bars can be narrow. One more measurement at harvest avoids that.
+Noise in a seedling's last few heights can look like the end of its growth. So a fit that would
+otherwise be settled is **inconclusive** unless both of these hold:
+- Its midpoint plus twice the midpoint's standard error is no later than its latest measured day.
+- Its rate's standard error is at most a quarter of its rate.
+
+If you get that mark, measure for longer, earlier or more often. One more measurement at harvest can
+be enough. With daily measurements and noise of 2 mm, the demo's healthy seedlings all keep their bars
+over a full season. About a quarter lose them if they're first measured on day 22, or last on day 24.
+
+**A few seedlings that have barely emerged still settle far too low.** Of 10,000 healthy ones that are
+cut off after sixteen days, about 1,200 settle, and 40 to 50 of those have a final height that's over
+ten standard errors below the truth. After ten days only about 60 settle, but nine in ten of them are
+that far out. So don't trust the few error bars in a young batch that's nearly all marked.
 
 Each search starts from one guess, and finds the best curve near it. If the measurements miss most of
 the growth, a quite different curve may fit better.
@@ -94,6 +105,9 @@ proved.stet, and the one on a single step is in fitting/search.stet.
   squares overflow. That's undetermined, and its error is infinite.
 - Any other search gets the first mark that applies to its curve, in the order that NOTES.md gives.
   If none does, it has error bars. They're worked out at that curve, and are finite and not negative.
+- A seedling with error bars passes both tests above, of its midpoint and its rate, on the numbers
+  that are returned and wherever its latest day comes in the list. An inconclusive one fails at least
+  one of them, with the error bars that it would have had.
 - A step is accepted only if it lowers the squared error, and allowing more steps never gives a
   larger one.
 
@@ -109,7 +123,9 @@ sorts long seedlings and shares the work among cores.
   and that the stopping rule means a minimum. Fits match NIST's certified values for its Rat42 data.
 - Healthy seedlings settle, on a curve that fits at least as well as the true one. The schedules
   include readings that are bunched into visits, and days long before or after the season.
-- Flat, falling or unfinished growth gets no error bars if it has no noise. With noise, it may.
+- Flat or falling heights get no error bars if they have no noise, and nor does growth that's short of
+  its midpoint. With noise, under one seedling in 100 gets bars for 40 flat heights, or gets bars that
+  are ten standard errors out when it's cut off after 8, 12, 16 or 20 days.
 - The truth is within one standard error about two times in three with 40 measurements, and as often
   as Student's t says with 4, 5 and 8.
 - The built program's vector instructions give the plain version's results. test/full_season.sh
