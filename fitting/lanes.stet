@@ -284,6 +284,7 @@ inline fn advance(edit searches: Searches, tried: Equations<Row>, searching: Lan
       )
     }
 
+    // No lane is touched before its turn, so each advances from where it stood on entry.
     invariant every k in lane..width { identical(searches.get(k), (old searches).get(k)) }
 
     // Any other lane rejects its trial, and so keeps its result.
