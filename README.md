@@ -121,8 +121,9 @@ sorts long seedlings and shares the work among cores.
 ## What's only tested
 - The arithmetic is right: the exponential, the derivatives, the Cholesky solve and the error bars,
   and that the stopping rule means a minimum. Fits match NIST's certified values for its Rat42 data.
-- Healthy seedlings settle, on a curve that fits at least as well as the true one. The schedules
-  include readings that are bunched into visits, and days long before or after the season.
+- Healthy seedlings whose growth was measured settle, on a curve that fits at least as well as the
+  true one. The schedules include readings that are bunched into visits, and days long before or after
+  the season.
 - Flat or falling heights get no error bars if they have no noise, and nor does growth that's short of
   its midpoint. With noise, under one seedling in 100 gets bars for 40 flat heights, or gets bars that
   are ten standard errors out when it's cut off after 8, 12, 16 or 20 days.
