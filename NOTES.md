@@ -14,6 +14,19 @@
    its rate is known to within a quarter. Unfinished growth gets this rule, and no second search.
 8. A fit is inconclusive only if it fails one of those two tests, and no earlier mark applies.
 
+Those are about a fit of the readings that it's given. `fit_robustly` chooses the readings, so there
+they hold of the ones that it keeps, apart from the mark `erratic`. It also has these:
+
+9. If I delete the readings that were set aside and use `fit`, I get the same result to the last bit,
+   apart from the mark `erratic`, which `fit` never gives.
+10. If it gives error bars, every reading that it kept is within tolerance of that curve. No usable
+    reading that's within tolerance of the returned curve is set aside.
+11. My seedling gets the same result and positions whichever plants share its batch, and can't crash
+    or hang it.
+12. A reading that holds a NaN or an infinity is always set aside. Usable ones are set aside only if
+    the fit of them all leaves one out of tolerance, there are at least eight, at most one in five
+    goes, and the rest settle.
+
 ## Other rules that a user would notice
 - A search has settled when an undamped step would remove less than 1e-8 of the squared error, or
   would move the curve by less than 1e-9 of its final height. That's a local minimum, from one guess.
@@ -33,10 +46,13 @@
   settle about one time in 100 with four measurements, and one in 10,000 with eight.
 - Heights with no noise get error bars near zero, which leave out the stopping rule's own 1e-9.
 - Negative heights are fitted like any others, since noise can put a small seedling below zero.
-  Outliers aren't discarded.
+  `fit` doesn't discard outliers.
 - Measurements are sorted by day first, so their order only matters among those of the same day, and
   then only through rounding and the starting guess.
 - Heights whose squares overflow or vanish (beyond about 1e154, or under about 1e-158) come back
   undetermined or unsettled, and the curve that comes with such a mark may hold a NaN.
 - Each core needs 128 to 256 bytes of scratch space for each measurement of its longest seedling, and
   up to 128 more if seedlings that long are out of order.
+- `fit_robustly` makes several fits of a seedling that has bad readings. `max_steps` limits each one,
+  and `steps` counts only those of the fit that's returned.
+- No reading is within tolerance of a curve whose height on that day is a NaN.
