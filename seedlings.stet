@@ -5,9 +5,11 @@ pub module
 // One bad seedling must never crash the batch.
 must not panic
 
+import parallel
 import ./fitting/logistic
 import ./fitting/model
 import ./fitting/plain
+import ./fitting/robust
 import ./fitting/schedule
 
 // Any units will do, and the results are in the same ones.
@@ -46,6 +48,9 @@ pub type Fit =
   // The measurements don't show the growth. They end less than two standard errors past the
   // midpoint, or leave the rate with a standard error of over a quarter of it.
   | inconclusive(Attempt)
+  // It would be settled or inconclusive, but some readings are out of tolerance, and no way was
+  // found to set them aside. Only `fit_robustly` gives this.
+  | erratic(Attempt)
   // No height is above zero.
   | never_emerged
   // Error bars need at least four measurements, on at least three different days.
@@ -57,7 +62,8 @@ pub type Fit =
 pub fn Fit.attempt(self) -> Attempt? {
   match self {
     :settled(found, _) => found
-    :unsettled(found) | :undetermined(found) | :not_growing(found) | :inconclusive(found) => found
+    :unsettled(found) | :undetermined(found) | :not_growing(found) => found
+    :inconclusive(found) | :erratic(found) => found
     :never_emerged | :too_little_data | :not_finite(_) => none
   }
 }
@@ -102,4 +108,33 @@ pub fn fit(seedlings: [List<Measurement>], max_steps: Size = 100) -> List<Fit> {
   })
 
   fits
+}
+
+// The fit of the readings that were kept, and where the others are in the seedling's list.
+pub data RobustFit {
+  fit: Fit,
+  set_aside: List<Int>,  // These count from 0, and ascend.
+}
+
+// A tolerance that isn't above zero, or is a NaN.
+pub data BadTolerance { tolerance: F64 }
+
+BadTolerance is Shown {
+  fn text(self) -> Text { "the tolerance has to be above zero, but it's {@tolerance}" }
+}
+
+// Like `fit`, but it sets aside readings that hold a NaN or an infinity. It gives no error bars if
+// a height is further than `tolerance` from the curve.
+pub fn fit_robustly(
+  seedlings: [List<Measurement>],
+  tolerance: F64,
+  max_steps: Size = 100,
+) -> List<RobustFit> fails BadTolerance {
+  if not (tolerance > 0.0) { fail BadTolerance { tolerance } }
+
+  fits = fit(seedlings, max_steps)
+  parallel.filled_by(
+    seedlings.size,
+    i => robust.revise(seedlings[i], fits[i], tolerance, max_steps),
+  )
 }

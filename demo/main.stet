@@ -9,6 +9,7 @@ table outcome(fit: Fit) -> Str {
   :undetermined(_) => "undetermined"
   :not_growing(_)  => "not growing"
   :inconclusive(_) => "inconclusive"
+  :erratic(_)      => "erratic"
   :never_emerged   => "never emerged"
   :too_little_data => "too little data"
   :not_finite(_)   => "bad measurement"

@@ -58,6 +58,13 @@ pub fn fit(seedlings: [List<Measurement>], max_steps: Size, edit fits: [Fit]) {
   stragglers.report(edit fits)
 }
 
+// Fits one seedling, and leaves the other lanes idle.
+pub fn fit_alone(take measurements: List<Measurement>, max_steps: Size) -> Fit {
+  var fits = [Fit.too_little_data]
+  fit([measurements], max_steps, edit fits)
+  fits[0]
+}
+
 // Whether each seedling before `next` has its fit, or else is in a lane.
 spec fn none_is_lost(
   job: Job,

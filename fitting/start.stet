@@ -113,7 +113,7 @@ pub fn refusal(measurements: [Measurement]) -> Fit? {
   if measurements.any(m => m.height > 0.0) { none } else { :never_emerged }
 }
 
-inline fn is_finite(m: Measurement) -> Bool { m.day.is_finite() & m.height.is_finite() }
+pub inline fn is_finite(m: Measurement) -> Bool { m.day.is_finite() & m.height.is_finite() }
 
 // This and `is_in_order` count, where they could stop early, so that their loops are vectorized.
 simd fn count_not_finite(measurements: [Measurement]) -> Int {

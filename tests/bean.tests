@@ -1,0 +1,100 @@
+// Checks `fit_robustly` on one bean, with different things wrong with its readings.
+
+import seedlings { BadTolerance, Fit, Measurement, RobustFit }
+
+const heights = [1.4, 5.2, 9.1, 21.8, 37.9, 58.7, 72.6, 83.5, 86.4, 89.3]
+const bean = List.filled_by(10, i => Measurement { day: F64(3 * i), height: heights[i] })
+const nan = F64.nan()
+
+// The bean, with other heights on some days.
+fn misread(changes: [(Int, F64)]) -> List<Measurement> {
+  var readings = copy bean
+  for (day, height) in changes { readings[day / 3].height = height }
+  readings
+}
+
+fn fit(readings: List<Measurement>) -> Fit { seedlings.fit([readings])[0] }
+
+fn robustly(readings: List<Measurement>, tolerance: F64 = 10.0) -> RobustFit {
+  seedlings.fit_robustly([readings], tolerance)[0]
+}
+
+fn final_height(one: Fit) -> Text {
+  :settled(found, errors) = one else return "{one}"
+  "{found.curve.final_height.to_fixed(1)} ± {errors.final_height.to_fixed(1)}"
+}
+
+fn rate(one: Fit) -> Text {
+  :settled(found, errors) = one else return "{one}"
+  "{found.curve.rate.to_fixed(3)} ± {errors.rate.to_fixed(3)}"
+}
+
+test "a clean bean keeps its readings and its fit" {
+  one = robustly(bean)
+  expect one == RobustFit { fit: fit(bean), set_aside: [] }
+  expect final_height(one.fit) == "90.5 ± 0.7" and rate(one.fit) == "0.296 ± 0.008"
+}
+
+test "a tolerance that's below the noise makes it erratic" {
+  :settled(found, _) = fit(bean) else panic("it should settle")
+  expect robustly(bean, 0.1) == RobustFit { fit: :erratic(found), set_aside: [] }
+}
+
+test "a height that's exactly the tolerance away is within it" {
+  :settled(found, _) = fit(bean) else panic("it should settle")
+  furthest = bean.map(m => (m.height - found.curve.height_at(m.day)).abs()).max() else never
+  expect robustly(bean, furthest) == RobustFit { fit: fit(bean), set_aside: [] }
+  expect robustly(bean, furthest * (1.0 - 1e-15)).fit != fit(bean)
+}
+
+test "a bad reading that's within a wide tolerance stays" {
+  readings = misread([(15, 0.0)])
+  one = robustly(readings, 60.0)
+  expect one == RobustFit { fit: fit(readings), set_aside: [] }
+  expect one.fit is :inconclusive(found) and found.curve.final_height.to_fixed(1) == "102.1"
+}
+
+test "three bad readings in ten are too many" {
+  readings = misread([(6, 91.0), (15, 0.0), (21, 0.0)])
+  one = robustly(readings)
+  expect one == RobustFit { fit: fit(readings), set_aside: [] }
+  expect one.fit is :unsettled(_)
+}
+
+test "seven usable readings are too few to blame one" {
+  one = robustly(misread([(0, nan), (3, nan), (6, nan), (21, 63.5)]))
+  expect one.set_aside == [0, 1, 2]
+  expect one.fit is :erratic(found)
+    and found.curve.final_height.to_fixed(1) == "88.9"
+    and found.curve.rate.to_fixed(3) == "0.239"
+}
+
+test "an infinite tolerance sets aside only what isn't a number" {
+  readings = misread([(3, nan), (12, 379.0)])
+  one = robustly(readings, F64.infinity())
+  expect one.set_aside == [1] and one.fit is :undetermined(_)
+  expect fit(readings) == :not_finite(1)
+}
+
+test "seedlings that get no curve, or a falling one, keep their marks" {
+  var short = copy bean[..5]
+  short[1].height = nan
+  short[2].day = F64.infinity()
+  dead = bean.map(m => Measurement { ..m, height: 0.0 })
+  falling = List.filled_by(10, i => Measurement { ..bean[i], height: heights[9 - i] })
+
+  results = seedlings.fit_robustly([short, [], dead, falling], 10.0)
+  expect results.size == 4
+  expect results[0] == RobustFit { fit: :too_little_data, set_aside: [1, 2] }
+  expect results[1] == RobustFit { fit: :too_little_data, set_aside: [] }
+  expect results[2] == RobustFit { fit: :never_emerged, set_aside: [] }
+  expect results[3].fit is :not_growing(_) and results[3].set_aside == []
+}
+
+test "a tolerance has to be above zero, even for an empty batch" {
+  tolerance = each(0.0, -0.0, -1.0, nan, -F64.infinity())
+  expect seedlings.fit_robustly([], tolerance) fails BadTolerance { .. }
+  expect seedlings.fit_robustly([bean], tolerance) fails BadTolerance { .. }
+}
+
+expect seedlings.fit_robustly([], 10.0) == []
