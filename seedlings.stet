@@ -123,8 +123,9 @@ BadTolerance is Shown {
   fn text(self) -> Text { "the tolerance has to be above zero, but it's {@tolerance}" }
 }
 
-// Like `fit`, but it sets aside readings that hold a NaN or an infinity. It gives no error bars if
-// a height is further than `tolerance` from the curve.
+// Like `fit`, but it sets aside bad readings, and says which they were. Those that hold a NaN or an
+// infinity always go. Up to one in five of eight or more others go too, if the rest then settle on
+// a curve that's within `tolerance` of all their heights, and of none of those that went.
 pub fn fit_robustly(
   seedlings: [List<Measurement>],
   tolerance: F64,

@@ -1,42 +1,50 @@
 // Decides which of one seedling's readings are set aside.
 
-import ../seedlings { Curve, Fit, Measurement, RobustFit }
+import ../seedlings { Fit, Measurement, RobustFit }
+import ./outliers { Band }
 import ./schedule { fit_alone }
 import ./start { is_finite }
 
 // What `fit_robustly` gives a seedling, where `whole` is the fit of all its readings.
 pub fn revise(given: [Measurement], whole: Fit, tolerance: F64, max_steps: Size) -> RobustFit {
-  if whole is not :not_finite(_) {
-    return RobustFit { fit: judge(given, whole, tolerance), set_aside: [] }
+  // Most seedlings need no copy, and no other fit.
+  if whole is not :not_finite(_) and not leaves_some_out(whole, given, tolerance) {
+    return RobustFit { fit: whole, set_aside: [] }
   }
 
   usable = given.filter(is_finite)
-  fit = judge(usable, fit_alone(usable, max_steps), tolerance)
-  RobustFit { fit, set_aside: positions_where(given, m => not is_finite(m)) }
+  first = if whole is :not_finite(_) { fit_alone(usable, max_steps) } else { whole }
+  fit = if leaves_some_out(first, usable, tolerance) {
+    outliers.fit_without(usable, tolerance, max_steps) else as_erratic(first)
+  } else {
+    first
+  }
+
+  RobustFit { fit, set_aside: set_aside(given, fit, tolerance) }
 }
 
-fn judge(usable: [Measurement], first: Fit, tolerance: F64) -> Fit {
-  found = first.attempt() else return first
-  if count_far(usable, found.curve, tolerance) == 0 { return first }
-  if first is :settled(_, _) | :inconclusive(_) { :erratic(found) } else { first }
+// Whether a fit has a curve, and some reading isn't within tolerance of it.
+fn leaves_some_out(fit: Fit, readings: [Measurement], tolerance: F64) -> Bool {
+  found = fit.attempt() else return false
+  Band { curve: found.curve, tolerance }.count_outside(readings) > 0
 }
 
-inline fn is_within(m: Measurement, curve: Curve, tolerance: F64) -> Bool {
-  (m.height - curve.height_at(m.day)).abs() <= tolerance
+fn as_erratic(fit: Fit) -> Fit {
+  if fit is :settled(found, _) | :inconclusive(found) { :erratic(found) } else { fit }
 }
 
-// This counts, where it could stop early, so that its loop is vectorized.
-simd fn count_far(readings: [Measurement], curve: Curve, tolerance: F64) -> Int {
-  var count = 0
-  for m in readings { count += Int(not is_within(m, curve, tolerance)) }
-  count
-}
-
-fn positions_where(given: [Measurement], is_chosen: fn(Measurement) -> Bool) -> List<Int> {
+// The positions of the readings that a seedling's final fit wasn't made from.
+fn set_aside(given: [Measurement], fit: Fit, tolerance: F64) -> List<Int> {
   var positions = List<Int>()
   for position, m in given {
-    if is_chosen(m) { positions.push(position) }
+    if not is_kept(m, fit, tolerance) { positions.push(position) }
   }
 
   positions
+}
+
+// Only a fit that settled can have left out a usable reading.
+fn is_kept(m: Measurement, fit: Fit, tolerance: F64) -> Bool {
+  :settled(found, _) = fit else return is_finite(m)
+  is_finite(m) and Band { curve: found.curve, tolerance }.has(m)
 }

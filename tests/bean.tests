@@ -47,11 +47,32 @@ test "a height that's exactly the tolerance away is within it" {
   expect robustly(bean, furthest * (1.0 - 1e-15)).fit != fit(bean)
 }
 
+test "a last height that's far too large is set aside, wherever it comes in the list" {
+  readings = misread([(27, each(893.0, 1e300))])
+  one = robustly(readings)
+  expect one == RobustFit { fit: fit(copy bean[..9]), set_aside: [9] }
+  expect final_height(one.fit) == "90.1 ± 1.1" and rate(one.fit) == "0.297 ± 0.009"
+  expect robustly(readings.reversed()) == RobustFit { fit: one.fit, set_aside: [0] }
+}
+
+expect fit(misread([(27, 893.0)])) is :unsettled(found) and found.curve.final_height > 30_000.0
+
+test "a frame that reads 0 is set aside" {
+  one = robustly(misread([(15, 0.0)]))
+  expect one.set_aside == [5] and final_height(one.fit) == "90.7 ± 0.8"
+}
+
 test "a bad reading that's within a wide tolerance stays" {
   readings = misread([(15, 0.0)])
   one = robustly(readings, 60.0)
   expect one == RobustFit { fit: fit(readings), set_aside: [] }
   expect one.fit is :inconclusive(found) and found.curve.final_height.to_fixed(1) == "102.1"
+}
+
+test "two bad readings in ten are set aside" {
+  one = robustly(misread([(6, 91.0), (21, 0.0)]))
+  expect one.set_aside == [2, 7]
+  expect final_height(one.fit) == "90.5 ± 0.7" and rate(one.fit) == "0.288 ± 0.007"
 }
 
 test "three bad readings in ten are too many" {
@@ -61,12 +82,31 @@ test "three bad readings in ten are too many" {
   expect one.fit is :unsettled(_)
 }
 
+test "eight usable readings are enough to blame one" {
+  one = robustly(misread([(0, nan), (3, nan), (21, 63.5)]))
+  expect one.set_aside == [0, 1, 7]
+  expect final_height(one.fit) == "90.1 ± 0.8" and rate(one.fit) == "0.296 ± 0.009"
+}
+
 test "seven usable readings are too few to blame one" {
   one = robustly(misread([(0, nan), (3, nan), (6, nan), (21, 63.5)]))
   expect one.set_aside == [0, 1, 2]
   expect one.fit is :erratic(found)
     and found.curve.final_height.to_fixed(1) == "88.9"
     and found.curve.rate.to_fixed(3) == "0.239"
+}
+
+test "positions count the readings that aren't numbers" {
+  one = robustly(misread([(3, nan), (12, 379.0)]))
+  expect one.set_aside == [1, 4] and final_height(one.fit) == "90.3 ± 0.8"
+}
+
+test "the limit on steps holds for the fit of the remaining readings" {
+  readings = misread([(15, 0.0)])
+  cut_short = seedlings.fit([readings], 1)[0]
+  expect seedlings.fit_robustly([readings], 10.0, 1)
+    == [RobustFit { fit: cut_short, set_aside: [] }]
+  expect seedlings.fit_robustly([readings], 10.0, 1 << 56) == [robustly(readings)]
 }
 
 test "an infinite tolerance sets aside only what isn't a number" {
