@@ -74,6 +74,18 @@ fn suffer(edit rng: random.Rng, edit measurements: List<Measurement>, mishap: Mi
   }
 }
 
+// One height is ten times too large.
+pub fn slip_decimal_point(edit rng: random.Rng, edit measurements: [Measurement]) {
+  measurements[rng.below(measurements.size)].height *= 10.0
+}
+
+// Each frame has one chance in twenty of reading 0.
+pub fn drop_frames(edit rng: random.Rng, edit measurements: [Measurement]) {
+  for edit m in measurements {
+    if rng.chance(0.05) { m.height = 0.0 }
+  }
+}
+
 const odd_numbers = [
   0.0,
   -0.0,

@@ -1,0 +1,170 @@
+// Checks `fit_robustly` against its rules, and counts how many spoiled seedlings it rescues.
+
+import random
+import seedlings { Curve, Fit, Measurement, RobustFit }
+import ../bench/exact { fingerprint }
+import ../demo/made_up
+import ../fitting/plain
+
+fn is_usable(m: Measurement) -> Bool { m.day.is_finite() and m.height.is_finite() }
+
+fn is_within(m: Measurement, curve: Curve, tolerance: F64) -> Bool {
+  (m.height - curve.height_at(m.day)).abs() <= tolerance
+}
+
+// Checks one result by the rules, with the plain version's fits.
+fn expect_allowed(one: RobustFit, given: [Measurement], tolerance: F64, max_steps: Size) {
+  positions = List.filled_by(given.size, i => i)
+  expect one.set_aside == positions.filter(i => one.set_aside.has(i))
+
+  kept = positions.filter(i => not one.set_aside.has(i)).map(i => given[i])
+  blamed = one.set_aside.map(i => given[i]).filter(is_usable)
+  usable = given.filter(is_usable)
+  expect kept.all(is_usable)
+
+  first = plain.fit([usable], max_steps)[0]
+  if first.attempt() is some(found) and not usable.all(m => is_within(m, found.curve, tolerance)) {
+    if blamed.is_empty() {
+      expected: Fit = if first is :settled(_, _) | :inconclusive(_) {
+        :erratic(found)
+      } else {
+        first
+      }
+
+      expect fingerprint(one.fit) == fingerprint(expected)
+    } else {
+      expect usable.size >= 8 and 5 * blamed.size <= usable.size
+      expect fingerprint(one.fit) == fingerprint(plain.fit([kept], max_steps)[0])
+      expect one.fit is :settled(rescued, _)
+        and kept.all(m => is_within(m, rescued.curve, tolerance))
+        and not blamed.any(m => is_within(m, rescued.curve, tolerance))
+    }
+  } else {
+    expect blamed.is_empty() and fingerprint(one.fit) == fingerprint(first)
+  }
+}
+
+// Any seedling at all, which may then have bad readings too.
+fn any_misread(edit rng: random.Rng) -> List<Measurement> {
+  var readings = made_up.any_seedling(edit rng)
+  if rng.chance(0.5) { made_up.drop_frames(edit rng, edit readings) }
+  if rng.chance(0.5) and readings.size > 0 { made_up.slip_decimal_point(edit rng, edit readings) }
+
+  holes = [0.0, 0.0, 0.05, 0.4][rng.below(4)]
+  for edit m in readings {
+    if rng.chance(holes) { m.height = [F64.nan(), F64.infinity()][rng.below(2)] }
+    if rng.chance(holes) {
+      m.day = [F64.nan(), F64.infinity(), -F64.infinity()][rng.below(3)]
+    }
+  }
+
+  readings
+}
+
+const tolerances = [5e-324, 1e-6, 3.0, 10.0, 10.0, 10.0, 60.0, 1e300, F64.infinity()]
+
+test "any seedling gets a result that the rules allow" (seed: u32, max_steps: u8) {
+  var rng = random.new(seed)
+  tolerance = tolerances[rng.below(tolerances.size)]
+  batch = List.filled_by(4, _ => any_misread(edit rng))
+  results = seedlings.fit_robustly(batch, tolerance, max_steps)
+
+  expect results.size == batch.size
+  for i, given in batch { expect_allowed(results[i], given, tolerance, max_steps) }
+}
+
+test "a seedling's result and positions are the same alone as in any company" {
+  var rng = random.new(1)
+  batch = List.filled_by(100, _ => any_misread(edit rng))
+  together = seedlings.fit_robustly(batch, 10.0)
+  reversed = seedlings.fit_robustly(batch.reversed(), 10.0).reversed()
+
+  for i, given in batch {
+    alone = seedlings.fit_robustly([given], 10.0)[0]
+    for one in [together[i], reversed[i]] {
+      expect fingerprint(one.fit) == fingerprint(alone.fit) and one.set_aside == alone.set_aside
+    }
+  }
+}
+
+// A healthy seedling with no noise, whose readings are spread over the season.
+fn exact_readings(count: Size) -> List<Measurement> {
+  truth = Curve { final_height: 100.0, rate: 0.25, midpoint: 18.0 }
+  List.filled_by(count, i => {
+    day = 40.0 * F64(i) / F64(count)
+    Measurement { day, height: truth.height_at(day) }
+  })
+}
+
+test "one reading in five can be set aside, rounded down, and no more" {
+  count = each(8, 9, 10, 14, 15, 39, 40, 41, 200)
+  var readings = exact_readings(count), bad = List.filled_by(count, i => i)
+  var rng = random.new(count)
+  rng.shuffle(edit bad)
+
+  for i in bad[..count / 5] { readings[i].height = 1e300 }
+  one = seedlings.fit_robustly([readings], 10.0)[0]
+  expect one.fit is :settled(_, _) and one.set_aside == bad[..count / 5].sorted()
+
+  readings[bad[count / 5]].height = 1e300
+  expect seedlings.fit_robustly([readings], 10.0)[0].set_aside == []
+}
+
+test "a week of bad frames is set aside, wherever it falls and in any order" {
+  (first, height) = (each(0..34), each(-50.0, 1000.0))
+  var readings = exact_readings(40), rng = random.new(first)
+  for edit m in readings[first..first + 7] { m.height = height }
+  rng.shuffle(edit readings)
+
+  one = seedlings.fit_robustly([readings], 10.0)[0]
+  expect one.fit is :settled(_, _)
+  expect one.set_aside == List.filled_by(40, i => i).filter(i => readings[i].height == height)
+}
+
+// Spoils each of many healthy seedlings. Nearly all have to settle, with honest error bars.
+fn expect_rescued(spoil: fn(edit random.Rng, edit List<Measurement>)) {
+  var rng = random.new(1)
+  truths = List.filled_by(1000, _ => made_up.curve(edit rng))
+  batch = truths.map(truth => {
+    var readings = made_up.measure(edit rng, truth, 2.0)
+    spoil(edit rng, edit readings)
+    readings
+  })
+
+  var settled = 0, covered = [0; 3]
+  for i, one in seedlings.fit_robustly(batch, 10.0) {
+    :settled(found, errors) = one.fit else continue
+    settled += 1
+    covered[0] += Int(found.curve.final_height.is_near(truths[i].final_height, errors.final_height))
+    covered[1] += Int(found.curve.rate.is_near(truths[i].rate, errors.rate))
+    covered[2] += Int(found.curve.midpoint.is_near(truths[i].midpoint, errors.midpoint))
+  }
+
+  expect settled >= 990
+
+  // Student's t gives about 676 of 1,000, with a deviation of 15.
+  for count in covered { expect 630 <= count <= 720 }
+}
+
+test "seedlings with a slipped decimal point settle, with bars that hold the truth" {
+  expect_rescued((edit rng, edit readings) => made_up.slip_decimal_point(edit rng, edit readings))
+}
+
+test "seedlings whose last height slipped settle, with bars that hold the truth" {
+  expect_rescued((edit _rng, edit readings) => { readings[readings.size - 1].height *= 10.0 })
+}
+
+test "seedlings with dropped frames settle, with bars that hold the truth" {
+  expect_rescued((edit rng, edit readings) => made_up.drop_frames(edit rng, edit readings))
+}
+
+test "five times the noise touches no clean seedling" {
+  var rng = random.new(2)
+  batch = List.filled_by(4000, _ => {
+    truth = made_up.curve(edit rng)
+    made_up.measure(edit rng, truth, 2.0)
+  })
+
+  untouched = seedlings.fit(batch).map(fit => RobustFit { fit, set_aside: [] })
+  expect seedlings.fit_robustly(batch, 10.0) == untouched
+}
