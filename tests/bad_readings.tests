@@ -158,6 +158,12 @@ test "seedlings with dropped frames settle, with bars that hold the truth" {
   expect_rescued((edit rng, edit readings) => made_up.drop_frames(edit rng, edit readings))
 }
 
+test "seedlings whose camera failed for the last eight days settle, with bars that hold the truth" {
+  expect_rescued((edit _rng, edit readings) => {
+    for edit m in readings[readings.size - 8..] { m.height = 0.0 }
+  })
+}
+
 test "five times the noise touches no clean seedling" {
   var rng = random.new(2)
   batch = List.filled_by(4000, _ => {
