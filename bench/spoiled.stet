@@ -1,0 +1,108 @@
+// Times `fit_robustly` against `fit` on whole seasons, clean and spoiled, and on one very long
+// seedling. It fails if too few are rescued, or if a result isn't the fit of what was kept.
+
+import random
+import seedlings { Curve, Measurement, RobustFit }
+import ../demo/made_up
+import ./exact { fingerprint }
+
+const tolerance = 10.0
+
+// Returns the results, and prints the best time of several runs of each call.
+fn timed(name: Str, batch: [List<Measurement>]) -> List<RobustFit> {
+  var results = List<RobustFit>(), usual = 24h, robust = 24h, settled = 0
+  for _ in 0..10 {
+    start = Clock.monotonic()
+    fits = seedlings.fit(batch)
+    middle = Clock.monotonic()
+    results = seedlings.fit_robustly(batch, tolerance)
+    (usual, robust) = (min(usual, middle - start), min(robust, Clock.monotonic() - middle))
+    settled = fits.count(fit => fit is :settled(_, _))
+  }
+
+  rescued = results.count(one => one.fit is :settled(_, _))
+  Console.print("{name}: {rescued} settle in {robust}, where fit settles {settled} in {usual}")
+  results
+}
+
+// Whether each result is the fit of the readings that were kept, which are those within tolerance.
+fn are_consistent(results: [RobustFit], batch: [List<Measurement>]) -> Bool {
+  for i, one in results {
+    :settled(found, _) = one.fit else continue
+    var kept = List<Measurement>(), others = List<Int>()
+    for position, m in batch[i] {
+      is_within = (m.height - found.curve.height_at(m.day)).abs() <= tolerance
+      if is_within { kept.push(m) } else { others.push(position) }
+    }
+
+    if others != one.set_aside or fingerprint(seedlings.fit([kept])[0]) != fingerprint(one.fit) {
+      Log.line("seedling {i} doesn't have the fit of its readings that are within tolerance")
+      return false
+    }
+  }
+
+  true
+}
+
+// Whether 99% settled, with bars that hold the truth about two times in three.
+fn are_trustworthy(results: [RobustFit], truths: [Curve]) -> Bool {
+  var settled = 0, covered = [0; 3]
+  for i, truth in truths {
+    :settled(found, errors) = results[i].fit else continue
+    settled += 1
+    covered[0] += Int(found.curve.final_height.is_near(truth.final_height, errors.final_height))
+    covered[1] += Int(found.curve.rate.is_near(truth.rate, errors.rate))
+    covered[2] += Int(found.curve.midpoint.is_near(truth.midpoint, errors.midpoint))
+  }
+
+  percents = covered.map(count => 100 * count / truths.size)
+  Console.print("  their bars hold the truth {percents} times in 100")
+  100 * settled >= 99 * truths.size and percents.all(percent => 64 <= percent <= 70)
+}
+
+fn rescues_season(name: Str, spoil: fn(edit random.Rng, edit List<Measurement>)) -> Bool {
+  var rng = random.new(2027)
+  truths = List.filled_by(50_000, _ => made_up.curve(edit rng))
+  season = truths.map(truth => {
+    var readings = made_up.measure(edit rng, truth, 2.0)
+    spoil(edit rng, edit readings)
+    readings
+  })
+
+  results = timed(name, season)
+  are_trustworthy(results, truths) and are_consistent(results, season)
+}
+
+fn rescues_long_seedling() -> Bool {
+  var rng = random.new(1)
+  truth = made_up.curve(edit rng)
+  batch = [
+    List.filled_by(100_000, _ => {
+      day = F64(made_up.days_in_season) * rng.float()
+      height = truth.height_at(day) + 2.0 * rng.normal()
+      bad_heights = [0.0, 10.0 * height, 1e300]
+      Measurement { day, height: if rng.chance(0.05) { bad_heights[rng.below(3)] } else { height } }
+    }),
+  ]
+
+  results = timed("100,000 readings", batch)
+  results[0].fit is :settled(found, errors)
+    and found.curve.final_height.is_near(truth.final_height, 5.0 * errors.final_height)
+    and are_consistent(results, batch)
+}
+
+fn main() -> u8 {
+  is_good = rescues_season("clean", (edit _rng, edit _readings) => {})
+    and rescues_season("slipped decimal points", (edit rng, edit readings) => {
+      made_up.slip_decimal_point(edit rng, edit readings)
+    })
+    and rescues_season("slipped on the last day", (edit _rng, edit readings) => {
+      readings[readings.size - 1].height *= 10.0
+    })
+    and rescues_season("dropped frames", (edit rng, edit readings) => {
+      made_up.drop_frames(edit rng, edit readings)
+    })
+    and rescues_long_seedling()
+
+  if is_good { 0 } else { 1 }
+}

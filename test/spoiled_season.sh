@@ -1,0 +1,7 @@
+#!/bin/sh
+# Runs the built fit_robustly on seasons of 50,000 seedlings with bad readings, and on one seedling
+# of 100,000 readings.
+set -e
+
+stet build bench/spoiled.stet -o tmp/spoiled
+tmp/spoiled
