@@ -131,6 +131,21 @@ pub fn fit_robustly(
   tolerance: F64,
   max_steps: Size = 100,
 ) -> List<RobustFit> fails BadTolerance {
+  claim never panics
+  claim terminates
+  claim fails == not (tolerance > 0.0)
+
+  // Each seedling gets one result, in order, and nothing else in the batch has a say in it.
+  claim if succeeds { result.size == seedlings.size }
+  claim if succeeds {
+    every i, given in seedlings {
+      identical(
+        result[i],
+        robust.revise(given, model.fit_one(given, max_steps), tolerance, max_steps),
+      )
+    }
+  }
+
   if not (tolerance > 0.0) { fail BadTolerance { tolerance } }
 
   fits = fit(seedlings, max_steps)

@@ -6,6 +6,7 @@
 // stay the same.
 
 import ../seedlings { Curve, Fit, Measurement }
+import ./rules
 import ./schedule { fit_alone }
 
 // With fewer readings than this, none is blamed.
@@ -22,10 +23,16 @@ const most_medians = 40
 // The heights that differ from a curve's by no more than a tolerance.
 pub data Band { curve: Curve, tolerance: F64 }
 
-pub inline fn Band.has(self, m: Measurement) -> Bool { distance(m, @curve) <= @tolerance }
+pub inline fn Band.has(self, m: Measurement) -> Bool {
+  claim result == rules.is_within(m, @curve, @tolerance)
+
+  distance(m, @curve) <= @tolerance
+}
 
 // This counts, where it could stop early, so that its loop is vectorized.
 pub simd fn Band.count_outside(self, readings: [Measurement]) -> Int {
+  claim result == readings.count(m => not rules.is_within(m, @curve, @tolerance))
+
   var count = 0
   for m in readings { count += Int(not @has(m)) }
   count
@@ -40,6 +47,8 @@ fn most_to_blame(usable: [Measurement]) -> Size { usable.size / 5 }
 // A settled fit of just the readings that are within tolerance of it, if one is found that leaves
 // few enough out.
 pub fn fit_without(usable: [Measurement], tolerance: F64, max_steps: Size) -> Fit? {
+  claim if result is some(fit) { rules.qualifies(fit, usable, tolerance, max_steps) }
+
   if usable.size < fewest_readings { return none }
 
   sorted = usable.sorted_by(m => m.day)
@@ -56,6 +65,8 @@ pub fn fit_without(usable: [Measurement], tolerance: F64, max_steps: Size) -> Fi
 // Whether the heights fall too far for any growing curve, whichever readings are blamed. This only
 // saves time. Over half the readings at each end are kept, so some lie on each side of its median.
 fn is_falling(sorted: [Measurement], tolerance: F64) -> Bool {
+  require sorted.size >= fewest_readings
+
   count = 2 * most_to_blame(sorted) + 1
   drop = median_height(sorted.first_items(count)) - median_height(sorted.last_items(count))
   drop > 2.0 * tolerance
@@ -63,12 +74,15 @@ fn is_falling(sorted: [Measurement], tolerance: F64) -> Bool {
 
 // Follows one starting curve to a fit that qualifies, or gives up on it.
 fn refine(usable: [Measurement], first: Curve, tolerance: F64, max_steps: Size) -> Fit? {
+  require usable.size >= fewest_readings
+  claim if result is some(fit) { rules.qualifies(fit, usable, tolerance, max_steps) }
+
   var kept = band_around(first, usable, tolerance)
   for round in 1..=most_rounds {
     fit = fit_alone(usable.filter(m => kept.has(m)), max_steps)
     found = try fit.attempt()
     next = band_around(found.curve, usable, tolerance)
-    is_wide = next.tolerance != tolerance
+    is_wide = Band { curve: found.curve, tolerance }.count_outside(usable) > most_to_blame(usable)
     if usable.all(m => next.has(m) == kept.has(m)) {
       return if fit is :settled(_, _) and not is_wide { fit } else { none }
     }
@@ -82,6 +96,8 @@ fn refine(usable: [Measurement], first: Curve, tolerance: F64, max_steps: Size) 
 
 // The band of the tolerance, or if that leaves too many readings out, the narrowest that doesn't.
 fn band_around(curve: Curve, usable: [Measurement], tolerance: F64) -> Band {
+  require usable.size > 0
+
   band = Band { curve, tolerance }
   if band.count_outside(usable) <= most_to_blame(usable) { return band }
 

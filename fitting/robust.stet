@@ -1,12 +1,18 @@
 // Decides which of one seedling's readings are set aside.
 
 import ../seedlings { Fit, Measurement, RobustFit }
+import ./model
 import ./outliers { Band }
+import ./rules
 import ./schedule { fit_alone }
 import ./start { is_finite }
 
 // What `fit_robustly` gives a seedling, where `whole` is the fit of all its readings.
 pub fn revise(given: [Measurement], whole: Fit, tolerance: F64, max_steps: Size) -> RobustFit {
+  proved require identical(whole, model.fit_one(given, max_steps))
+  claim rules.is_allowed(result.fit, rules.usable(given), tolerance, max_steps)
+  claim rules.are_set_aside(result.set_aside, given, result.fit, tolerance)
+
   // Most seedlings need no copy, and no other fit.
   if whole is not :not_finite(_) and not leaves_some_out(whole, given, tolerance) {
     return RobustFit { fit: whole, set_aside: [] }
@@ -25,6 +31,8 @@ pub fn revise(given: [Measurement], whole: Fit, tolerance: F64, max_steps: Size)
 
 // Whether a fit has a curve, and some reading isn't within tolerance of it.
 fn leaves_some_out(fit: Fit, readings: [Measurement], tolerance: F64) -> Bool {
+  claim result == not rules.stands(fit, readings, tolerance)
+
   found = fit.attempt() else return false
   Band { curve: found.curve, tolerance }.count_outside(readings) > 0
 }
@@ -35,8 +43,12 @@ fn as_erratic(fit: Fit) -> Fit {
 
 // The positions of the readings that a seedling's final fit wasn't made from.
 fn set_aside(given: [Measurement], fit: Fit, tolerance: F64) -> List<Int> {
+  claim rules.are_set_aside(result, given, fit, tolerance)
+
   var positions = List<Int>()
   for position, m in given {
+    invariant rules.are_set_aside(positions, given[..position], fit, tolerance)
+
     if not is_kept(m, fit, tolerance) { positions.push(position) }
   }
 
@@ -45,6 +57,8 @@ fn set_aside(given: [Measurement], fit: Fit, tolerance: F64) -> List<Int> {
 
 // Only a fit that settled can have left out a usable reading.
 fn is_kept(m: Measurement, fit: Fit, tolerance: F64) -> Bool {
+  claim result == rules.keeps(fit, m, tolerance)
+
   :settled(found, _) = fit else return is_finite(m)
   is_finite(m) and Band { curve: found.curve, tolerance }.has(m)
 }

@@ -60,6 +60,8 @@ pub fn fit(seedlings: [List<Measurement>], max_steps: Size, edit fits: [Fit]) {
 
 // Fits one seedling, and leaves the other lanes idle.
 pub fn fit_alone(take measurements: List<Measurement>, max_steps: Size) -> Fit {
+  claim identical(result, model.fit_one(measurements, max_steps))
+
   var fits = [Fit.too_little_data]
   fit([measurements], max_steps, edit fits)
   fits[0]
