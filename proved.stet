@@ -1,11 +1,12 @@
-// What a caller can rely on, as claims about the results of `fit` itself.
+// What a caller can rely on, as claims about the results of `fit` and `fit_robustly` themselves.
 
 import ./fitting/logistic
 import ./fitting/model { are_numbers, by_day, has_emerged, is_enough, is_number }
+import ./fitting/rules
 import ./fitting/search { Search }
-import ./seedlings { Curve, Fit, Measurement, fit }
+import ./seedlings { Curve, Fit, Measurement, fit, fit_robustly }
 
-part fitting/proofs/results
+part fitting/proofs/results, fitting/proofs/robust
 
 pub proof fn company_changes_nothing(
   batch: [List<Measurement>],
@@ -109,6 +110,78 @@ pub proof fn more_steps_never_hurt(batch: [List<Measurement>], i: Size, fewer: S
   }
 
   longer_fit_is_no_worse(batch[i], fewer, more)
+}
+
+pub proof fn only_robust_fits_are_erratic(batch: [List<Measurement>], i: Size, max_steps: Size) {
+  require i < batch.size
+  claim fit(batch, max_steps)[i] is not :erratic(_)
+
+  never_erratic(batch[i], max_steps)
+}
+
+pub proof fn company_changes_no_robust_fit(
+  batch: [List<Measurement>],
+  i: Size,
+  other: [List<Measurement>],
+  j: Size,
+  tolerance: F64,
+  max_steps: Size,
+) {
+  require i < batch.size, j < other.size, identical(batch[i], other[j]), tolerance > 0.0
+  claim identical(
+    fit_robustly(batch, tolerance, max_steps)[i],
+    fit_robustly(other, tolerance, max_steps)[j],
+  )
+}
+
+// Deleting the readings that were set aside and calling `fit` gives the same result, apart from the
+// mark `erratic`.
+pub proof fn deleting_gives_the_same_fit(
+  batch: [List<Measurement>],
+  i: Size,
+  cleaned: [List<Measurement>],
+  j: Size,
+  tolerance: F64,
+  max_steps: Size,
+) {
+  require i < batch.size, j < cleaned.size
+  claim if fit_robustly(batch, tolerance, max_steps) returns results {
+    if identical(cleaned[j], rules.without(batch[i], results[i].set_aside)) {
+      is_same_but_for_erratic(results[i].fit, fit(cleaned, max_steps)[j])
+    }
+  }
+
+  if fit_robustly(batch, tolerance, max_steps) returns results {
+    fit_is_of_what_remains(results[i].fit, results[i].set_aside, batch[i], tolerance, max_steps)
+  }
+}
+
+// Error bars never rest on a reading that's out of tolerance, and no good reading is thrown away.
+pub proof fn readings_are_judged_fairly(
+  batch: [List<Measurement>],
+  i: Size,
+  position: Size,
+  tolerance: F64,
+  max_steps: Size,
+) {
+  require i < batch.size, position < batch[i].size
+
+  m = batch[i][position]
+  claim if fit_robustly(batch, tolerance, max_steps) returns results {
+    one = results[i]
+    if one.set_aside.has(position) {
+      not is_number(m)
+        or (one.fit is :settled(found, _) and not rules.is_within(m, found.curve, tolerance))
+    } else {
+      is_number(m)
+        and if one.fit is :settled(found, _) { rules.is_within(m, found.curve, tolerance) }
+    }
+  }
+}
+
+pub spec fn is_same_but_for_erratic(robust: Fit, usual: Fit) -> Bool {
+  :erratic(found) = robust else return identical(robust, usual)
+  usual is :settled(same, _) | :inconclusive(same) and identical(same, found)
 }
 
 // The sum of the squared distances from a curve to the heights, with floats' rounding.

@@ -10,6 +10,7 @@ import ./fitting/logistic
 import ./fitting/model
 import ./fitting/plain
 import ./fitting/robust
+import ./fitting/rules
 import ./fitting/schedule
 
 // Any units will do, and the results are in the same ones.
@@ -143,6 +144,13 @@ pub fn fit_robustly(
         result[i],
         robust.revise(given, model.fit_one(given, max_steps), tolerance, max_steps),
       )
+    }
+  }
+
+  claim if succeeds {
+    every i, given in seedlings {
+      rules.is_allowed(result[i].fit, rules.usable(given), tolerance, max_steps)
+        and rules.are_set_aside(result[i].set_aside, given, result[i].fit, tolerance)
     }
   }
 

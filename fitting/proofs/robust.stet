@@ -1,0 +1,52 @@
+// Why deleting the readings that were set aside leaves those that the fit was made from.
+
+part of proved
+
+proof fn never_erratic(given: [Measurement], max_steps: Size) {
+  require given.size <= model.longest_list
+  claim model.fit_one(given, max_steps) is not :erratic(_)
+
+  searched_or_refused(given, max_steps)
+}
+
+proof fn deleting_filters(given: [Measurement], positions: [Int], one: Fit, tolerance: F64) {
+  require every position, m in given {
+    positions.has(position) == not rules.keeps(one, m, tolerance)
+  }
+
+  claim identical(
+    rules.without(given, positions),
+    rules.usable(given).filter(m => rules.keeps(one, m, tolerance)),
+  )
+
+  if given.size > 0 {
+    deleting_filters(given[..given.size - 1], positions, one, tolerance)
+  }
+}
+
+proof fn fit_is_of_what_remains(
+  one: Fit,
+  positions: [Int],
+  given: [Measurement],
+  tolerance: F64,
+  max_steps: Size,
+) {
+  require given.size <= model.longest_list,
+    rules.is_allowed(one, rules.usable(given), tolerance, max_steps),
+    rules.are_set_aside(positions, given, one, tolerance)
+
+  claim is_same_but_for_erratic(one, model.fit_one(rules.without(given, positions), max_steps))
+
+  usable = rules.usable(given)
+  deleting_filters(given, positions, one, tolerance)
+  never_erratic(usable, max_steps)
+  if one is :settled(found, _) and rules.qualifies(one, usable, tolerance, max_steps) {
+    filter_same(
+      usable,
+      m => rules.keeps(one, m, tolerance),
+      m => rules.is_within(m, found.curve, tolerance),
+    )
+  } else {
+    filter_all(usable, m => rules.keeps(one, m, tolerance))
+  }
+}
