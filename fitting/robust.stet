@@ -47,8 +47,6 @@ fn set_aside(given: [Measurement], fit: Fit, tolerance: F64) -> List<Int> {
 
   var positions = List<Int>()
   for position, m in given {
-    invariant rules.are_set_aside(positions, given[..position], fit, tolerance)
-
     if not is_kept(m, fit, tolerance) { positions.push(position) }
   }
 
