@@ -55,4 +55,7 @@ they hold of the ones that it keeps, apart from the mark `erratic`. It also has 
   up to 128 more if seedlings that long are out of order.
 - `fit_robustly` makes several fits of a seedling that has bad readings. `max_steps` limits each one,
   and `steps` counts only those of the fit that's returned.
+- Where several sets of readings qualify, it takes the first that it finds, which needn't be the
+  smallest. Its search sorts the readings by day too, so their order matters as little as it does to
+  `fit`.
 - No reading is within tolerance of a curve whose height on that day is a NaN.

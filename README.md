@@ -44,6 +44,7 @@ its own days, in any order and any units. Leave out a measurement that's missing
 | `:undetermined(found)` | Very different curves fit just as well, as when the heights never change. |
 | `:not_growing(found)` | The best curve falls, or lies below zero. |
 | `:inconclusive(found)` | The measurements don't show the growth. Measure for longer, earlier or more often. |
+| `:erratic(found)` | Only from `fit_robustly`, below. Some readings are out of tolerance, and weren't set aside. |
 | `:never_emerged` | No height is above zero. |
 | `:too_little_data` | There are fewer than four measurements, or fewer than three different days. |
 | `:not_finite(index)` | That measurement holds a NaN or an infinity. |
@@ -73,11 +74,66 @@ that far out. So don't trust the few error bars in a young batch that's nearly a
 Each search starts from one guess, and finds the best curve near it. If the measurements miss most of
 the growth, a quite different curve may fit better.
 
+## Setting aside bad readings
+One slipped decimal point, dropped frame or NaN can cost a seedling its fit. `fit_robustly` leaves
+such readings out, and tells you which they were.
+
+```stet
+import lab/seedlings { Measurement }
+
+fn main() {
+  heights = [1.4, 5.2, 9.1, 21.8, 37.9, 58.7, 72.6, 83.5, 86.4, 893.0]
+  bean = List.filled_by(heights.size, i => Measurement { day: F64(3 * i), height: heights[i] })
+
+  for one in seedlings.fit_robustly([bean], tolerance: 10.0) {
+    Console.print("set aside {one.set_aside}")
+    if one.fit is :settled(found, errors) {
+      height = "{found.curve.final_height.to_fixed(1)} ± {errors.final_height.to_fixed(1)}"
+      Console.print("final height {height}")
+    } else {
+      Console.print("no error bars: {one.fit}")
+    }
+  }
+}
+```
+```text
+set aside [9]
+final height 90.1 ± 1.1
+```
+
+`fit_robustly(seedlings, tolerance, max_steps = 100)` returns a `fit` and a list `set_aside` for each
+seedling, in order. The positions count from 0 in your list, and ascend. It fails with `BadTolerance`
+unless the tolerance is above zero. A reading is *within tolerance* of a curve if its height differs
+from `curve.height_at(day)` by no more than that.
+1. Readings that hold a NaN or an infinity are always set aside. The others are *usable*.
+2. If `fit` gives the usable readings no curve, or has them all within tolerance, that's the result.
+3. Otherwise, if there are eight or more, it looks for up to one in five to set aside. The rest have
+   to settle on a curve that has all of them within tolerance, and none of those that went. That fit
+   is the result, and its error bars come from the remaining readings alone.
+4. If it finds none, the result is the fit of all the usable readings. But settled or inconclusive
+   becomes **erratic**, which has no error bars. Check the tolerance, and then the readings.
+
+**Choose a tolerance of about five times the noise,** in the heights' units. For the noise, take
+`sqrt(squared_error / (readings - 3))` from a few clean seedlings. The demo's is 2 mm, and 10 mm
+touched none of 4,000 clean seedlings. A tight tolerance throws good readings away, and makes the bars
+too narrow: at twice the noise, they held the truth only 56% of the time. A wide one lets bad readings
+stay. With `F64.infinity()`, only NaNs and infinities are set aside.
+
+At 10 mm, over 99.9% of the demo's healthy seedlings settle though one height is ten times too large,
+or one frame in twenty reads 0. Their bars hold the truth about two times in three. The limits are:
+- **With few readings the wrong one can be blamed.** With one bad reading in ten, a good one was set
+  aside for about one seedling in 100. With one in twenty, that happened to none of 10,000.
+- **A steady offset, such as a pot's rim, isn't caught.** With 10 mm added to every height, nearly all
+  seedlings still settle, about 14 mm too tall, and half have a reading blamed for it.
+- It doesn't try every set, and takes the first that qualifies. Long runs of bad readings are the
+  hardest. With eight zeros in a row among forty readings, about one seedling in eight gets no bars,
+  and about as many have a good reading blamed.
+
 ## The demo and the benchmarks
 Each makes up 50,000 seedlings with 40 measurements each, of which one in twenty has a mishap. In the
 benchmarks, one in five has also missed a few measurements, and one in ten has them shuffled.
 
-    stet build demo/main.stet -o tmp/demo && tmp/demo      # a few fits, and a tally of them all
+    stet build demo/main.stet -o tmp/demo && tmp/demo      # a few fits, a tally and a rescue
     stet build bench/main.stet -o tmp/bench && tmp/bench   # times it against the plain version
     stet build bench/load.stet -o tmp/load && tmp/load     # times 500 calls
 
@@ -88,6 +144,20 @@ benchmarks, one in five has also missed a few measurements, and one in ten has t
 | The plain version | 75 ms | |
 
 The results take 72 bytes for each seedling. A batch of over 512 seedlings is shared among the cores.
+
+bench/spoiled.stet times `fit_robustly`, on healthy seedlings with bad readings. A rescue takes
+several more fits, of that seedling alone. These are from a busier machine, with four cores.
+
+| 50,000 seedlings | `fit` | `fit_robustly` |
+|-|-:|-:|
+| Clean | 6.7 ms | 9.7 ms |
+| One frame in twenty reads 0 | 10 ms | 150 ms |
+| One height is ten times too large | 50 ms | 200 ms |
+| The last height is | 110 ms | 280 ms |
+
+One seedling of 100,000 readings, with one in twenty bad, takes about 0.1 s. A search that finds
+nothing takes longest: about 1.5 s for a whole season with far too tight a tolerance, and up to 5 s
+for 100,000 readings.
 
 ## What's proved
 These hold of `fit` itself, for any batch and any `max_steps`. The claims are in seedlings.stet and
@@ -110,6 +180,20 @@ proved.stet, and the one on a single step is in fitting/search.stet.
   one of them, with the error bars that it would have had.
 - A step is accepted only if it lowers the squared error, and allowing more steps never gives a
   larger one.
+- `fit` never gives the mark `erratic`.
+
+These hold of `fit_robustly`, for any batch, tolerance and `max_steps`. The claims are in
+seedlings.stet and proved.stet, and use the terms in fitting/rules.stet.
+- It fails exactly when the tolerance isn't above zero. It always ends, and never panics.
+- Each seedling gets one result, in order. Its fit and positions are the same whichever plants share
+  its batch.
+- Deleting the readings that were set aside and calling `fit` gives the same result, bit for bit,
+  except that an erratic fit is then settled or inconclusive.
+- If it gives error bars, every reading that it kept is within tolerance. A usable reading is set
+  aside only if there are error bars, and it's out of tolerance of their curve.
+- The positions ascend and are in the list, and include every NaN and infinity.
+- Every result follows the four numbered rules above. The search checks each set against rule 3 before
+  it takes it. That it finds a set, or blames the readings that are really bad, is only tested.
 
 **Where the proofs stop.** They're about floats as they're computed, with their rounding. They use
 the package's own curve, equations, stopping rule and formula for error bars, so a mistake that was
@@ -129,6 +213,10 @@ sorts long seedlings and shares the work among cores.
   are ten standard errors out when it's cut off after 8, 12, 16 or 20 days.
 - The truth is within one standard error about two times in three with 40 measurements, and as often
   as Student's t says with 4, 5 and 8.
+- `fit_robustly` rescues at least 99% of healthy seedlings with a slipped decimal point or dropped
+  frames, with bars that hold the truth about two times in three. test/spoiled_season.sh checks that
+  on seasons of 50,000, and rescues a seedling of 100,000 readings. It prints its times, but doesn't
+  check them.
 - The built program's vector instructions give the plain version's results. test/full_season.sh
   compares over 250,000 fits, both with AVX-512 (where the processor has it) and without. They include
   every size up to 300 measurements, and seedlings of up to 70,002 among short ones.
@@ -148,6 +236,9 @@ sorts long seedlings and shares the work among cores.
 | logistic.stet | The curve and its exponential, in plain arithmetic |
 | equations.stet | The normal equations and their Cholesky solve |
 | search.stet | Damping, accepting a step, stopping and marking the result |
+| robust.stet | Decides which of a seedling's readings `fit_robustly` sets aside |
+| outliers.stet | Searches for a few readings without which the rest settle |
+| rules.stet | The rules for setting readings aside, for claims only |
 | plain.stet | The same arithmetic, written separately for one seedling at a time |
 | model.stet | What becomes of one seedling, for claims only. Both versions are proved to match it |
 | proofs/ | Lemmas |
