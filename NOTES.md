@@ -1,5 +1,10 @@
 # Notes
 
+## Open question
+- Should a seedling get error bars though a trusted reading is out of tolerance of its curve? The
+  ticket on trusted days doesn't say, so rule 10 stands, and it gets none. Unless setting others aside
+  brings that reading within tolerance, it keeps all its usable readings and is marked.
+
 ## Rules that must always hold
 1. My seedling gets the same result, to the last bit, as the plain version gives it alone, whichever
    plants share its batch and wherever it comes in the list.
@@ -26,6 +31,10 @@ they hold of the ones that it keeps, apart from the mark `erratic`. It also has 
 12. A reading that holds a NaN or an infinity is always set aside. Usable ones are set aside only if
     the fit of them all leaves one out of tolerance, there are at least eight, at most one in five
     goes, and the rest settle.
+13. A usable reading on a trusted day is never set aside. It has the same weight as any other, and
+    counts among the usable readings in rule 12.
+14. If my seedling has no reading on a trusted day, it gets the same result and positions, to the last
+    bit, as when no day is trusted.
 
 ## Other rules that a user would notice
 - A search has settled when an undamped step would remove less than 1e-8 of the squared error, or
@@ -59,3 +68,4 @@ they hold of the ones that it keeps, apart from the mark `erratic`. It also has 
   smallest. Its search sorts the readings by day too, so their order matters as little as it does to
   `fit`.
 - No reading is within tolerance of a curve whose height on that day is a NaN.
+- Days are compared with trusted days as numbers, so 0 and -0 are the same day.
