@@ -12,6 +12,7 @@ import ./fitting/plain
 import ./fitting/robust
 import ./fitting/rules
 import ./fitting/schedule
+import ./fitting/trusted { TrustedDays }
 
 // Any units will do, and the results are in the same ones.
 pub data Measurement { day: F64, height: F64 }
@@ -127,10 +128,14 @@ BadTolerance is Shown {
 // Like `fit`, but it sets aside bad readings, and says which they were. Those that hold a NaN or an
 // infinity always go. Up to one in five of eight or more others go too, if the rest then settle on
 // a curve that's within `tolerance` of all their heights, and of none of those that went.
+//
+// A finite reading whose day equals one of `trusted_days` never goes. It has the same weight as any
+// other, and like any other, has to be within tolerance for the fit to have error bars.
 pub fn fit_robustly(
   seedlings: [List<Measurement>],
   tolerance: F64,
   max_steps: Size = 100,
+  trusted_days: [F64] = [],
 ) -> List<RobustFit> fails BadTolerance {
   claim never panics
   claim terminates
@@ -142,7 +147,13 @@ pub fn fit_robustly(
     every i, given in seedlings {
       identical(
         result[i],
-        robust.revise(given, model.fit_one(given, max_steps), tolerance, max_steps),
+        robust.revise(
+          given,
+          model.fit_one(given, max_steps),
+          tolerance,
+          max_steps,
+          TrustedDays(trusted_days),
+        ),
       )
     }
   }
@@ -156,9 +167,10 @@ pub fn fit_robustly(
 
   if not (tolerance > 0.0) { fail BadTolerance { tolerance } }
 
+  trusted = TrustedDays(trusted_days)
   fits = fit(seedlings, max_steps)
   parallel.filled_by(
     seedlings.size,
-    i => robust.revise(seedlings[i], fits[i], tolerance, max_steps),
+    i => robust.revise(seedlings[i], fits[i], tolerance, max_steps, trusted),
   )
 }

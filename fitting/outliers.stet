@@ -3,11 +3,12 @@
 // The fit of all the readings is no guide to them, since one wild height drags the curve towards
 // itself and away from the good ones. So a search starts from a curve that they're unlikely to have
 // moved. It fits the readings near that curve, then those near the new one, and so on until they
-// stay the same.
+// stay the same. Trusted readings are in each of those fits, however far off they are.
 
 import ../seedlings { Curve, Fit, Measurement }
 import ./rules
 import ./schedule { fit_alone }
+import ./trusted { TrustedDays }
 
 // With fewer readings than this, none is blamed.
 const fewest_readings = 8
@@ -38,6 +39,10 @@ pub simd fn Band.count_outside(self, readings: [Measurement]) -> Int {
   count
 }
 
+fn Band.misses_trusted(self, readings: [Measurement], trusted: TrustedDays) -> Bool {
+  readings.any(m => trusted.has(m.day) and not @has(m))
+}
+
 inline fn distance(m: Measurement, curve: Curve) -> F64 {
   (m.height - curve.height_at(m.day)).abs()
 }
@@ -45,8 +50,13 @@ inline fn distance(m: Measurement, curve: Curve) -> F64 {
 fn most_to_blame(usable: [Measurement]) -> Size { usable.size / 5 }
 
 // A settled fit of just the readings that are within tolerance of it, if one is found that leaves
-// few enough out.
-pub fn fit_without(usable: [Measurement], tolerance: F64, max_steps: Size) -> Fit? {
+// few enough out, and none that's trusted.
+pub fn fit_without(
+  usable: [Measurement],
+  tolerance: F64,
+  max_steps: Size,
+  trusted: TrustedDays,
+) -> Fit? {
   claim if result is some(fit) { rules.qualifies(fit, usable, tolerance, max_steps) }
 
   if usable.size < fewest_readings { return none }
@@ -56,7 +66,7 @@ pub fn fit_without(usable: [Measurement], tolerance: F64, max_steps: Size) -> Fi
 
   for start in starts {
     found = fit_alone(start.readings(sorted), max_steps).attempt() else continue
-    if refine(usable, found.curve, tolerance, max_steps) is some(fit) { return fit }
+    if refine(usable, found.curve, tolerance, max_steps, trusted) is some(fit) { return fit }
   }
 
   none
@@ -73,17 +83,25 @@ fn is_falling(sorted: [Measurement], tolerance: F64) -> Bool {
 }
 
 // Follows one starting curve to a fit that qualifies, or gives up on it.
-fn refine(usable: [Measurement], first: Curve, tolerance: F64, max_steps: Size) -> Fit? {
+fn refine(
+  usable: [Measurement],
+  first: Curve,
+  tolerance: F64,
+  max_steps: Size,
+  trusted: TrustedDays,
+) -> Fit? {
   require usable.size >= fewest_readings
   claim if result is some(fit) { rules.qualifies(fit, usable, tolerance, max_steps) }
 
   var kept = band_around(first, usable, tolerance)
   for round in 1..=most_rounds {
-    fit = fit_alone(usable.filter(m => kept.has(m)), max_steps)
+    fit = fit_alone(usable.filter(m => kept.has(m) or trusted.has(m.day)), max_steps)
     found = try fit.attempt()
     next = band_around(found.curve, usable, tolerance)
-    is_wide = Band { curve: found.curve, tolerance }.count_outside(usable) > most_to_blame(usable)
-    if usable.all(m => next.has(m) == kept.has(m)) {
+    within = Band { curve: found.curve, tolerance }
+    is_wide = within.count_outside(usable) > most_to_blame(usable)
+    if usable.all(m => next.has(m) == kept.has(m) or trusted.has(m.day)) {
+      if within.misses_trusted(usable, trusted) { return none }
       return if fit is :settled(_, _) and not is_wide { fit } else { none }
     }
 

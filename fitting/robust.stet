@@ -6,9 +6,16 @@ import ./outliers { Band }
 import ./rules
 import ./schedule { fit_alone }
 import ./start { is_finite }
+import ./trusted { TrustedDays }
 
 // What `fit_robustly` gives a seedling, where `whole` is the fit of all its readings.
-pub fn revise(given: [Measurement], whole: Fit, tolerance: F64, max_steps: Size) -> RobustFit {
+pub fn revise(
+  given: [Measurement],
+  whole: Fit,
+  tolerance: F64,
+  max_steps: Size,
+  trusted: TrustedDays,
+) -> RobustFit {
   proved require identical(whole, model.fit_one(given, max_steps))
   claim rules.is_allowed(result.fit, rules.usable(given), tolerance, max_steps)
   claim rules.are_set_aside(result.set_aside, given, result.fit, tolerance)
@@ -21,7 +28,7 @@ pub fn revise(given: [Measurement], whole: Fit, tolerance: F64, max_steps: Size)
   usable = given.filter(is_finite)
   first = if whole is :not_finite(_) { fit_alone(usable, max_steps) } else { whole }
   fit = if leaves_some_out(first, usable, tolerance) {
-    outliers.fit_without(usable, tolerance, max_steps) else as_erratic(first)
+    outliers.fit_without(usable, tolerance, max_steps, trusted) else as_erratic(first)
   } else {
     first
   }

@@ -1,6 +1,7 @@
 // Checks `fit_robustly` on one bean, with different things wrong with its readings.
 
 import seedlings { BadTolerance, Fit, Measurement, RobustFit }
+import ./figures { final_height, rate }
 
 const heights = [1.4, 5.2, 9.1, 21.8, 37.9, 58.7, 72.6, 83.5, 86.4, 89.3]
 const bean = List.filled_by(10, i => Measurement { day: F64(3 * i), height: heights[i] })
@@ -17,16 +18,6 @@ fn fit(readings: List<Measurement>) -> Fit { seedlings.fit([readings])[0] }
 
 fn robustly(readings: List<Measurement>, tolerance: F64 = 10.0) -> RobustFit {
   seedlings.fit_robustly([readings], tolerance)[0]
-}
-
-fn final_height(one: Fit) -> Text {
-  :settled(found, errors) = one else return "{one}"
-  "{found.curve.final_height.to_fixed(1)} ± {errors.final_height.to_fixed(1)}"
-}
-
-fn rate(one: Fit) -> Text {
-  :settled(found, errors) = one else return "{one}"
-  "{found.curve.rate.to_fixed(3)} ± {errors.rate.to_fixed(3)}"
 }
 
 test "a clean bean keeps its readings and its fit" {

@@ -1,0 +1,97 @@
+// Checks trusted days on a sunflower and a pea, which were measured by hand at harvest.
+
+import seedlings { BadTolerance, Fit, Measurement, RobustFit }
+import ./figures { final_height, midpoint, rate }
+
+const days = [0.0, 3.0, 6.0, 9.0, 12.0, 15.0, 18.0, 21.0, 24.0, 45.0]
+const sunflower = measured([1.3, 1.5, 0.6, 4.1, 12.1, 22.6, 37.2, 56.1, 0.0, 162.6])
+const pea = measured([3.0, 2.7, 5.2, 9.6, 27.9, 468.0, 74.2, 95.8, 112.6, 146.4])
+
+fn measured(heights: [F64; 10]) -> List<Measurement> {
+  List.filled_by(10, i => Measurement { day: days[i], height: heights[i] })
+}
+
+fn trusting(trusted_days: [F64], readings: List<Measurement>) -> RobustFit {
+  seedlings.fit_robustly([readings], 10.0, trusted_days: trusted_days)[0]
+}
+
+test "a harvest that isn't trusted can be blamed" {
+  one = seedlings.fit_robustly([sunflower], 10.0)[0]
+  expect one.set_aside == [8, 9] and final_height(one.fit) == "86.6 ± 11.7"
+  expect trusting([], sunflower) == one
+  expect trusting([45.5, F64.nan(), F64.infinity()], sunflower) == one
+
+  other = seedlings.fit_robustly([pea], 10.0)[0]
+  expect other.set_aside == [5, 9] and final_height(other.fit) == "126.4 ± 4.6"
+}
+
+test "a trusted harvest stays, and a frame that reads 0 goes" {
+  one = trusting([45.0], sunflower)
+  expect one.set_aside == [8]
+  expect final_height(one.fit) == "164.3 ± 1.9" and midpoint(one.fit) == "23.90 ± 0.35"
+  expect trusting([45.0, 0.0, 100.0, 45.0], sunflower) == one
+  expect trusting([45.0], sunflower.reversed()) == RobustFit { fit: one.fit, set_aside: [1] }
+}
+
+test "a trusted harvest stays, and a slipped decimal point goes" {
+  one = trusting([45.0], pea)
+  expect one.set_aside == [5]
+  expect final_height(one.fit) == "145.1 ± 3.1" and rate(one.fit) == "0.241 ± 0.013"
+}
+
+test "trust changes nothing for a clean pea" {
+  var readings = copy pea
+  readings[5].height = 46.8
+  one = trusting([], readings)
+  expect one.set_aside == [] and final_height(one.fit) == "145.0 ± 2.8"
+  expect trusting([45.0], readings) == one and trusting(days, readings) == one
+}
+
+test "a NaN is set aside, even on a trusted day" {
+  var readings = copy sunflower
+  readings[1].height = F64.nan()
+  one = trusting([45.0], readings)
+  expect one.set_aside == [1, 8] and final_height(one.fit) == "164.3 ± 2.1"
+  expect trusting([3.0, 45.0], readings) == one
+}
+
+test "a bean with no reading on the trusted day still loses its last one" {
+  heights = [1.4, 5.2, 9.1, 21.8, 37.9, 58.7, 72.6, 83.5, 86.4, 893.0]
+  bean = List.filled_by(10, i => Measurement { day: F64(3 * i), height: heights[i] })
+  alone = seedlings.fit_robustly([bean], 10.0)[0]
+  expect alone.set_aside == [9] and final_height(alone.fit) == "90.1 ± 1.1"
+  expect seedlings.fit_robustly([sunflower, bean, pea], 10.0, trusted_days: [45.0])
+    == [trusting([45.0], sunflower), alone, trusting([45.0], pea)]
+}
+
+expect seedlings.fit_robustly([sunflower], 0.0, trusted_days: [45.0]) fails BadTolerance { .. }
+expect seedlings.fit_robustly([], 10.0, trusted_days: [45.0]) == []
+
+test "several readings on a trusted day all stay" {
+  readings = sunflower + [Measurement { day: 45.0, height: 160.0 }]
+  rest = readings[..8] + readings[9..]
+  expect trusting([45.0], readings) == RobustFit { fit: seedlings.fit([rest])[0], set_aside: [8] }
+}
+
+test "a trusted reading counts towards the eight that are needed to blame one" {
+  expect trusting([45.0], copy pea[2..]).set_aside == [3]
+  expect trusting([45.0], copy pea[3..]).set_aside == []
+}
+
+test "trusted readings that can't both be within tolerance stay, and there are no error bars" {
+  var readings = pea + [Measurement { day: 45.0, height: 176.4 }]
+  readings[5].height = 46.8
+  expect trusting([], readings).set_aside == [10]
+
+  :settled(found, _) = seedlings.fit([readings])[0] else panic("it should settle")
+  expect trusting([45.0], readings) == RobustFit { fit: :erratic(found), set_aside: [] }
+}
+
+test "a slipped decimal point on a trusted day stays, and there are no error bars" {
+  whole = seedlings.fit([pea])[0]
+  expect whole is not :settled(_, _)
+  for one in [trusting([15.0], pea), trusting(days, pea)] {
+    expect one.set_aside == [] and one.fit.attempt() == whole.attempt()
+    expect one.fit is not :settled(_, _)
+  }
+}
