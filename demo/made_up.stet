@@ -23,6 +23,17 @@ pub fn measure(edit rng: random.Rng, truth: Curve, noise: F64) -> List<Measureme
   })
 }
 
+pub const camera_days = 20
+pub const harvest_day = 45.0
+
+// One measurement a day while a camera follows it, and a last one at harvest.
+pub fn measure_to_harvest(edit rng: random.Rng, truth: Curve, noise: F64) -> List<Measurement> {
+  List.filled_by(camera_days + 1, number => {
+    day = if number < camera_days { F64(number) } else { harvest_day }
+    Measurement { day, height: truth.height_at(day) + noise * rng.normal() }
+  })
+}
+
 // A season as a laboratory might record it, in which one seedling in twenty has a mishap.
 pub fn season(seed: Int, count: Size) -> List<List<Measurement>> {
   var rng = random.new(seed)

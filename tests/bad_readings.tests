@@ -73,6 +73,25 @@ test "any seedling gets a result that the rules allow" (seed: u32, max_steps: u8
   for i, given in batch { expect_allowed(results[i], given, tolerance, max_steps) }
 }
 
+test "trusted readings stay, the other rules hold, and other seedlings don't change" (seed: u32) {
+  var rng = random.new(seed)
+  tolerance = tolerances[rng.below(tolerances.size)]
+  batch = List.filled_by(3, _ => any_misread(edit rng))
+  share = [0.05, 0.3, 1.0][rng.below(3)]
+  var days = (batch[0] + batch[1]).map(m => m.day).filter(_ => rng.chance(share))
+  rng.shuffle(edit days)
+
+  for i, one in seedlings.fit_robustly(batch, tolerance, trusted_days: days) {
+    given = batch[i]
+    expect_allowed(one, given, tolerance, 100)
+    expect not one.set_aside.any(k => is_usable(given[k]) and days.has(given[k].day))
+    if not given.any(m => is_usable(m) and days.has(m.day)) {
+      usual = seedlings.fit_robustly([given], tolerance)[0]
+      expect fingerprint(one.fit) == fingerprint(usual.fit) and one.set_aside == usual.set_aside
+    }
+  }
+}
+
 test "a seedling's result and positions are the same alone as in any company" {
   var rng = random.new(1)
   batch = List.filled_by(100, _ => any_misread(edit rng))
@@ -162,6 +181,32 @@ test "seedlings whose camera failed for the last eight days settle, with bars th
   expect_rescued((edit _rng, edit readings) => {
     for edit m in readings[readings.size - 8..] { m.height = 0.0 }
   })
+}
+
+test "as many seedlings settle with their harvest trusted, and those that had lost it are mended" {
+  var rng = random.new(3)
+  truths = List.filled_by(1000, _ => made_up.curve(edit rng))
+  batch = truths.map(truth => {
+    var readings = made_up.measure_to_harvest(edit rng, truth, 2.0)
+    made_up.slip_decimal_point(edit rng, edit readings[..made_up.camera_days])
+    readings
+  })
+
+  before = seedlings.fit_robustly(batch, 10.0)
+  after = seedlings.fit_robustly(batch, 10.0, trusted_days: [made_up.harvest_day])
+  expect not after.any(one => one.set_aside.has(made_up.camera_days))
+  expect after.count(one => one.fit is :settled(_, _))
+    >= before.count(one => one.fit is :settled(_, _))
+
+  var blamed = 0, mended = 0
+  for i, truth in truths {
+    if not before[i].set_aside.has(made_up.camera_days) { continue }
+    blamed += 1
+    :settled(found, _) = after[i].fit else continue
+    mended += Int(found.curve.final_height.is_near(truth.final_height, 6.0))  // Thrice the noise.
+  }
+
+  expect blamed >= 40 and 100 * mended >= 95 * blamed
 }
 
 test "five times the noise touches no clean seedling" {
