@@ -1,5 +1,6 @@
 // Times `fit_robustly` against `fit` on whole seasons, clean and spoiled, and on one very long
-// seedling. It fails if too few are rescued, or if a result isn't the fit of what was kept.
+// seedling, with and without trusted days. It fails if too few are rescued, if a trusted reading is
+// set aside, or if a result isn't the fit of what was kept.
 
 import random
 import seedlings { Curve, Measurement, RobustFit }
@@ -9,13 +10,13 @@ import ./exact { fingerprint }
 const tolerance = 10.0
 
 // Returns the results, and prints the best time of several runs of each call.
-fn timed(name: Str, batch: [List<Measurement>]) -> List<RobustFit> {
+fn timed(name: Str, batch: [List<Measurement>], trusted_days: [F64] = []) -> List<RobustFit> {
   var results = List<RobustFit>(), usual = 24h, robust = 24h, settled = 0
   for _ in 0..10 {
     start = Clock.monotonic()
     fits = seedlings.fit(batch)
     middle = Clock.monotonic()
-    results = seedlings.fit_robustly(batch, tolerance)
+    results = seedlings.fit_robustly(batch, tolerance, trusted_days: trusted_days)
     (usual, robust) = (min(usual, middle - start), min(robust, Clock.monotonic() - middle))
     settled = fits.count(fit => fit is :settled(_, _))
   }
@@ -73,6 +74,40 @@ fn rescues_season(name: Str, spoil: fn(edit random.Rng, edit List<Measurement>))
   are_trustworthy(results, truths) and are_consistent(results, season)
 }
 
+// A slip may fall on a trusted day too, where it costs the search the most.
+fn keeps_trusted(
+  name: Str,
+  trusted_days: [F64],
+  measure: fn(edit random.Rng, Curve, F64) -> List<Measurement>,
+) -> Bool {
+  var rng = random.new(2027)
+  season = List.filled_by(50_000, _ => {
+    truth = made_up.curve(edit rng)
+    var readings = measure(edit rng, truth, 2.0)
+    for edit m in readings { m.day = m.day.floor() }
+    made_up.slip_decimal_point(edit rng, edit readings[..readings.size - 1])
+    readings
+  })
+
+  before = timed("{name}, with no day trusted", season)
+  after = timed("{name}, with {trusted_days} trusted", season, trusted_days)
+
+  // Trust should cost hardly any seedling its bars, unless they came from blaming a trusted
+  // reading.
+  var lost = 0
+  for i, readings in season {
+    if blames_trusted(after[i], readings, trusted_days) { return false }
+    if blames_trusted(before[i], readings, trusted_days) { continue }
+    lost += Int(before[i].fit is :settled(_, _) and after[i].fit is not :settled(_, _))
+  }
+
+  1000 * lost <= season.size and are_consistent(after, season)
+}
+
+fn blames_trusted(one: RobustFit, readings: [Measurement], trusted_days: [F64]) -> Bool {
+  one.set_aside.any(position => trusted_days.has(readings[position].day))
+}
+
 fn rescues_long_seedling() -> Bool {
   var rng = random.new(1)
   truth = made_up.curve(edit rng)
@@ -85,10 +120,14 @@ fn rescues_long_seedling() -> Bool {
     }),
   ]
 
-  results = timed("100,000 readings", batch)
-  results[0].fit is :settled(found, errors)
-    and found.curve.final_height.is_near(truth.final_height, 5.0 * errors.final_height)
-    and are_consistent(results, batch)
+  good_days = batch[0].filter(m => m.height.is_near(truth.height_at(m.day), 4.0)).map(m => m.day)
+  usual = timed("100,000 readings", batch)
+  trusting = timed("100,000 readings, most of them trusted", batch, good_days)
+  [usual, trusting].all(results => {
+    results[0].fit is :settled(found, errors)
+      and found.curve.final_height.is_near(truth.final_height, 5.0 * errors.final_height)
+      and are_consistent(results, batch)
+  })
 }
 
 fn main() -> u8 {
@@ -102,6 +141,12 @@ fn main() -> u8 {
     and rescues_season("dropped frames", (edit rng, edit readings) => {
       made_up.drop_frames(edit rng, edit readings)
     })
+    and keeps_trusted(
+      "twenty days and a harvest",
+      [made_up.harvest_day],
+      made_up.measure_to_harvest,
+    )
+    and keeps_trusted("forty days", [10.0, 20.0, 30.0], made_up.measure)
     and rescues_long_seedling()
 
   if is_good { 0 } else { 1 }

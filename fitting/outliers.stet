@@ -67,6 +67,14 @@ pub fn fit_without(
   for start in starts {
     found = fit_alone(start.readings(sorted), max_steps).attempt() else continue
     if refine(usable, found.curve, tolerance, max_steps, trusted) is some(fit) { return fit }
+
+    // If only trust stood in this start's way, a trusted reading is probably bad. The other starts
+    // would hardly ever do better, and each fit that holds a wild height is slow.
+    if Band { curve: found.curve, tolerance }.misses_trusted(usable, trusted) {
+      fit = refine(usable, found.curve, tolerance, max_steps, TrustedDays([])) else continue
+      band = Band { curve: (try fit.attempt()).curve, tolerance }
+      return if band.misses_trusted(usable, trusted) { none } else { fit }
+    }
   }
 
   none

@@ -1,6 +1,6 @@
 #!/bin/sh
 # Runs the built fit_robustly on seasons of 50,000 seedlings with bad readings, and on one seedling
-# of 100,000 readings.
+# of 100,000 readings, with and without trusted days.
 set -e
 
 stet build bench/spoiled.stet -o tmp/spoiled
