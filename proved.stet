@@ -2,8 +2,10 @@
 
 import ./fitting/logistic
 import ./fitting/model { are_numbers, by_day, has_emerged, is_enough, is_number }
+import ./fitting/robust
 import ./fitting/rules
 import ./fitting/search { Search }
+import ./fitting/trusted { TrustedDays }
 import ./seedlings { Curve, Fit, Measurement, fit, fit_robustly }
 
 part fitting/proofs/results, fitting/proofs/robust
@@ -126,11 +128,12 @@ pub proof fn company_changes_no_robust_fit(
   j: Size,
   tolerance: F64,
   max_steps: Size,
+  trusted_days: [F64],
 ) {
   require i < batch.size, j < other.size, identical(batch[i], other[j]), tolerance > 0.0
   claim identical(
-    fit_robustly(batch, tolerance, max_steps)[i],
-    fit_robustly(other, tolerance, max_steps)[j],
+    fit_robustly(batch, tolerance, max_steps, trusted_days)[i],
+    fit_robustly(other, tolerance, max_steps, trusted_days)[j],
   )
 }
 
@@ -143,15 +146,16 @@ pub proof fn deleting_gives_the_same_fit(
   j: Size,
   tolerance: F64,
   max_steps: Size,
+  trusted_days: [F64],
 ) {
   require i < batch.size, j < cleaned.size
-  claim if fit_robustly(batch, tolerance, max_steps) returns results {
+  claim if fit_robustly(batch, tolerance, max_steps, trusted_days) returns results {
     if identical(cleaned[j], rules.without(batch[i], results[i].set_aside)) {
       is_same_but_for_erratic(results[i].fit, fit(cleaned, max_steps)[j])
     }
   }
 
-  if fit_robustly(batch, tolerance, max_steps) returns results {
+  if fit_robustly(batch, tolerance, max_steps, trusted_days) returns results {
     fit_is_of_what_remains(results[i].fit, results[i].set_aside, batch[i], tolerance, max_steps)
   }
 }
@@ -163,11 +167,12 @@ pub proof fn readings_are_judged_fairly(
   position: Size,
   tolerance: F64,
   max_steps: Size,
+  trusted_days: [F64],
 ) {
   require i < batch.size, position < batch[i].size
 
   m = batch[i][position]
-  claim if fit_robustly(batch, tolerance, max_steps) returns results {
+  claim if fit_robustly(batch, tolerance, max_steps, trusted_days) returns results {
     one = results[i]
     if one.set_aside.has(position) {
       not is_number(m)
@@ -177,6 +182,42 @@ pub proof fn readings_are_judged_fairly(
         and if one.fit is :settled(found, _) { rules.is_within(m, found.curve, tolerance) }
     }
   }
+}
+
+// A usable reading on a trusted day is never set aside.
+pub proof fn trusted_readings_stay(
+  batch: [List<Measurement>],
+  i: Size,
+  position: Size,
+  tolerance: F64,
+  max_steps: Size,
+  trusted_days: [F64],
+) {
+  require i < batch.size, position < batch[i].size
+
+  m = batch[i][position]
+  claim if fit_robustly(batch, tolerance, max_steps, trusted_days) returns results {
+    if is_number(m) and rules.is_listed(m.day, trusted_days) {
+      not results[i].set_aside.has(position)
+    }
+  }
+}
+
+// A seedling with no usable reading on a trusted day fares as if no day were trusted.
+pub proof fn other_days_change_nothing(
+  batch: [List<Measurement>],
+  i: Size,
+  tolerance: F64,
+  max_steps: Size,
+  trusted_days: [F64],
+) {
+  require i < batch.size, tolerance > 0.0
+  require every m in batch[i] { not (is_number(m) and rules.is_listed(m.day, trusted_days)) }
+  claim if fit_robustly(batch, tolerance, max_steps, trusted_days) returns results {
+    if fit_robustly(batch, tolerance, max_steps) returns usual { identical(results[i], usual[i]) }
+  }
+
+  revise_ignores_other_days(batch[i], tolerance, max_steps, TrustedDays(trusted_days))
 }
 
 pub spec fn is_same_but_for_erratic(robust: Fit, usual: Fit) -> Bool {

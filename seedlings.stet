@@ -145,16 +145,9 @@ pub fn fit_robustly(
   claim if succeeds { result.size == seedlings.size }
   claim if succeeds {
     every i, given in seedlings {
-      identical(
-        result[i],
-        robust.revise(
-          given,
-          model.fit_one(given, max_steps),
-          tolerance,
-          max_steps,
-          TrustedDays(trusted_days),
-        ),
-      )
+      (whole, days) = (model.fit_one(given, max_steps), TrustedDays(trusted_days))
+      robust.revise(given, whole, tolerance, max_steps, days) returns _
+        and identical(result[i], robust.revise(given, whole, tolerance, max_steps, days))
     }
   }
 
@@ -162,6 +155,12 @@ pub fn fit_robustly(
     every i, given in seedlings {
       rules.is_allowed(result[i].fit, rules.usable(given), tolerance, max_steps)
         and rules.are_set_aside(result[i].set_aside, given, result[i].fit, tolerance)
+    }
+  }
+
+  claim if succeeds {
+    every i, given in seedlings {
+      rules.keeps_days(result[i].fit, given, tolerance, trusted_days)
     }
   }
 

@@ -58,6 +58,7 @@ pub fn fit_without(
   trusted: TrustedDays,
 ) -> Fit? {
   claim if result is some(fit) { rules.qualifies(fit, usable, tolerance, max_steps) }
+  claim if result is some(fit) { rules.keeps_days(fit, usable, tolerance, trusted.days) }
 
   if usable.size < fewest_readings { return none }
 
@@ -100,6 +101,7 @@ fn refine(
 ) -> Fit? {
   require usable.size >= fewest_readings
   claim if result is some(fit) { rules.qualifies(fit, usable, tolerance, max_steps) }
+  claim if result is some(fit) { rules.keeps_days(fit, usable, tolerance, trusted.days) }
 
   var kept = band_around(first, usable, tolerance)
   for round in 1..=most_rounds {

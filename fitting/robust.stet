@@ -19,6 +19,7 @@ pub fn revise(
   proved require identical(whole, model.fit_one(given, max_steps))
   claim rules.is_allowed(result.fit, rules.usable(given), tolerance, max_steps)
   claim rules.are_set_aside(result.set_aside, given, result.fit, tolerance)
+  claim rules.keeps_days(result.fit, given, tolerance, trusted.days)
 
   // Most seedlings need no copy, and no other fit.
   if whole is not :not_finite(_) and not leaves_some_out(whole, given, tolerance) {
@@ -28,7 +29,9 @@ pub fn revise(
   usable = given.filter(is_finite)
   first = if whole is :not_finite(_) { fit_alone(usable, max_steps) } else { whole }
   fit = if leaves_some_out(first, usable, tolerance) {
-    outliers.fit_without(usable, tolerance, max_steps, trusted) else as_erratic(first)
+    // Days that match none of its readings never reach the search, so they can't sway it.
+    own = if usable.any(m => trusted.has(m.day)) { trusted } else { TrustedDays([]) }
+    outliers.fit_without(usable, tolerance, max_steps, own) else as_erratic(first)
   } else {
     first
   }

@@ -9,6 +9,10 @@ pub spec fn is_within(m: Measurement, curve: Curve, tolerance: F64) -> Bool {
   (m.height - curve.height_at(m.day)).abs() <= tolerance
 }
 
+pub spec fn is_listed(day: F64, days: [F64]) -> Bool {
+  any listed in days { listed == day }
+}
+
 pub spec fn usable(given: [Measurement]) -> [Measurement] { given.filter(m => is_number(m)) }
 
 // The readings that are left once those at some positions are deleted.
@@ -60,6 +64,13 @@ pub spec fn is_allowed(fit: Fit, readings: [Measurement], tolerance: F64, max_st
 pub spec fn keeps(fit: Fit, m: Measurement, tolerance: F64) -> Bool {
   :settled(found, _) = fit else return is_number(m)
   is_number(m) and is_within(m, found.curve, tolerance)
+}
+
+// Whether a seedling that ends with this fit keeps every usable reading of these days.
+pub spec fn keeps_days(fit: Fit, readings: [Measurement], tolerance: F64, days: [F64]) -> Bool {
+  every m in readings {
+    if is_number(m) and is_listed(m.day, days) { keeps(fit, m, tolerance) }
+  }
 }
 
 // Whether these are the positions of the readings that aren't kept, in ascending order.

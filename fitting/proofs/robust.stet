@@ -50,3 +50,20 @@ proof fn fit_is_of_what_remains(
     filter_all(usable, m => rules.keeps(one, m, tolerance))
   }
 }
+
+proof fn revise_ignores_other_days(
+  given: [Measurement],
+  tolerance: F64,
+  max_steps: Size,
+  trusted: TrustedDays,
+) {
+  require given.size <= model.longest_list
+  require every m in given { not (is_number(m) and rules.is_listed(m.day, trusted.days)) }
+
+  whole = model.fit_one(given, max_steps)
+  claim if robust.revise(given, whole, tolerance, max_steps, trusted) returns one {
+    if robust.revise(given, whole, tolerance, max_steps, TrustedDays([])) returns usual {
+      identical(one, usual)
+    }
+  }
+}
