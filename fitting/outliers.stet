@@ -40,7 +40,7 @@ pub simd fn Band.count_outside(self, readings: [Measurement]) -> Int {
 }
 
 fn Band.misses_trusted(self, readings: [Measurement], trusted: TrustedDays) -> Bool {
-  readings.any(m => trusted.has(m.day) and not @has(m))
+  trusted.has_any(readings) and readings.any(m => trusted.has(m.day) and not @has(m))
 }
 
 inline fn distance(m: Measurement, curve: Curve) -> F64 {
@@ -71,10 +71,12 @@ pub fn fit_without(
 
     // If only trust stood in this start's way, a trusted reading is probably bad. The other starts
     // would hardly ever do better, and each fit that holds a wild height is slow.
-    if Band { curve: found.curve, tolerance }.misses_trusted(usable, trusted) {
+    first = Band { curve: found.curve, tolerance }
+    if first.misses_trusted(usable, trusted)
+        and first.count_outside(usable) <= most_to_blame(usable) {
       fit = refine(usable, found.curve, tolerance, max_steps, TrustedDays([])) else continue
-      band = Band { curve: (try fit.attempt()).curve, tolerance }
-      return if band.misses_trusted(usable, trusted) { none } else { fit }
+      last = Band { curve: (try fit.attempt()).curve, tolerance }
+      return if last.misses_trusted(usable, trusted) { none } else { fit }
     }
   }
 

@@ -30,7 +30,7 @@ pub fn revise(
   first = if whole is :not_finite(_) { fit_alone(usable, max_steps) } else { whole }
   fit = if leaves_some_out(first, usable, tolerance) {
     // Days that match none of its readings never reach the search, so they can't sway it.
-    own = if usable.any(m => trusted.has(m.day)) { trusted } else { TrustedDays([]) }
+    own = if trusted.has_any(usable) { trusted } else { TrustedDays([]) }
     outliers.fit_without(usable, tolerance, max_steps, own) else as_erratic(first)
   } else {
     first

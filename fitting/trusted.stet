@@ -1,5 +1,6 @@
 // The days whose readings a caller trusts.
 
+import ../seedlings { Measurement }
 import ./rules
 
 // They're sorted, since a caller may list the time of every reading that was taken by hand.
@@ -21,4 +22,9 @@ pub fn TrustedDays.has(self, day: F64) -> Bool {
 
   at = @days.partition_point(other => other < day)
   at < @days.size and @days[at] == day
+}
+
+// Most calls trust no day, and needn't look at the readings.
+pub fn TrustedDays.has_any(self, readings: [Measurement]) -> Bool {
+  not @days.is_empty() and readings.any(m => @has(m.day))
 }
