@@ -33,8 +33,8 @@ they hold of the ones that it keeps, apart from the mark `erratic`. It also has 
     goes, and the rest settle.
 13. A usable reading on a trusted day is never set aside. It has the same weight as any other, and
     counts among the usable readings in rule 12.
-14. If my seedling has no reading on a trusted day, it gets the same result and positions, to the last
-    bit, as when no day is trusted.
+14. If my seedling has no usable reading on a trusted day, it gets the same result and positions, to
+    the last bit, as when no day is trusted.
 
 ## Other rules that a user would notice
 - A search has settled when an undamped step would remove less than 1e-8 of the squared error, or
@@ -69,3 +69,5 @@ they hold of the ones that it keeps, apart from the mark `erratic`. It also has 
   `fit`.
 - No reading is within tolerance of a curve whose height on that day is a NaN.
 - Days are compared with trusted days as numbers, so 0 and -0 are the same day.
+- Trusted readings steer the search. So trusting one that would have stayed anyway can change which
+  qualifying set is found, and very rarely whether one is.

@@ -101,15 +101,16 @@ set aside [9]
 final height 90.1 ± 1.1
 ```
 
-`fit_robustly(seedlings, tolerance, max_steps = 100)` returns a `fit` and a list `set_aside` for each
-seedling, in order. The positions count from 0 in your list, and ascend. It fails with `BadTolerance`
-unless the tolerance is above zero. A reading is *within tolerance* of a curve if its height differs
-from `curve.height_at(day)` by no more than that.
+`fit_robustly(seedlings, tolerance, max_steps = 100, trusted_days = [])` returns a `fit` and a list
+`set_aside` for each seedling, in order. The positions count from 0 in your list, and ascend. It fails
+with `BadTolerance` unless the tolerance is above zero. A reading is *within tolerance* of a curve if
+its height differs from `curve.height_at(day)` by no more than that.
 1. Readings that hold a NaN or an infinity are always set aside. The others are *usable*.
 2. If `fit` gives the usable readings no curve, or has them all within tolerance, that's the result.
 3. Otherwise, if there are eight or more, it looks for up to one in five to set aside. The rest have
    to settle on a curve that has all of them within tolerance, and none of those that went. That fit
-   is the result, and its error bars come from the remaining readings alone.
+   is the result, and its error bars come from the remaining readings alone. Readings on trusted days
+   (below) count among the usable ones, but never go.
 4. If it finds none, the result is the fit of all the usable readings. But settled or inconclusive
    becomes **erratic**, which has no error bars. Check the tolerance, and then the readings.
 
@@ -122,12 +123,54 @@ stay. With `F64.infinity()`, only NaNs and infinities are set aside.
 At 10 mm, over 99.9% of the demo's healthy seedlings settle though one height is ten times too large,
 or one frame in twenty reads 0. Their bars hold the truth about two times in three. The limits are:
 - **With few readings the wrong one can be blamed.** With one bad reading in ten, a good one was set
-  aside for about one seedling in 100. With one in twenty, that happened to none of 10,000.
+  aside for about one seedling in 100. With one in twenty that were evenly spaced, that happened to
+  none of 10,000.
+- **A lone late reading can be blamed, even among twenty or more,** since no other reading backs it up.
+  With twenty daily readings, one of which slipped, a harvest on day 45 was set aside for about one
+  seedling in 17. Those still settle, but their final heights miss by a median of 13%. So trust that day.
 - **A steady offset, such as a pot's rim, isn't caught.** With 10 mm added to every height, nearly all
   seedlings still settle, about 14 mm too tall, and half have a reading blamed for it.
 - It doesn't try every set, and takes the first that qualifies. Long runs of bad readings are the
   hardest. With eight zeros in a row among forty readings, about one seedling in eight gets no bars,
   and about as many have a good reading blamed.
+
+## Trusting a harvest
+If you're sure of some readings, such as those that you took by hand, give their days as
+`trusted_days`. This sunflower's frame on day 24 reads 0, and its harvest is on day 45.
+
+```stet
+import lab/seedlings { Measurement }
+
+fn main() {
+  days = [0.0, 3.0, 6.0, 9.0, 12.0, 15.0, 18.0, 21.0, 24.0, 45.0]
+  heights = [1.3, 1.5, 0.6, 4.1, 12.1, 22.6, 37.2, 56.1, 0.0, 162.6]
+  sunflower = List.filled_by(days.size, i => Measurement { day: days[i], height: heights[i] })
+
+  for one in seedlings.fit_robustly([sunflower], tolerance: 10.0, trusted_days: [45.0]) {
+    Console.print("set aside {one.set_aside}")
+    if one.fit is :settled(found, errors) {
+      height = "{found.curve.final_height.to_fixed(1)} ± {errors.final_height.to_fixed(1)}"
+      Console.print("final height {height}")
+    } else {
+      Console.print("no error bars: {one.fit}")
+    }
+  }
+}
+```
+```text
+set aside [8]
+final height 164.3 ± 1.9
+```
+
+Without `trusted_days`, the harvest is set aside too, and the final height is 86.6 ± 11.7.
+- One list serves the whole batch. It may be in any order, and may repeat a day. A reading's day has to
+  equal an entry exactly, and an entry that matches nothing, or is a NaN or an infinity, is ignored.
+- Every usable reading on a trusted day stays in the fit, with the same weight as any other. Bad
+  readings on other days are still set aside.
+- A trusted reading still has to be within tolerance for there to be error bars. If no set is found
+  that brings it within, the seedling keeps all its usable readings and is marked, as in rule 4.
+- **Check the readings that you trust.** The curve can often bend to meet a wrong harvest, and then it
+  settles on a wrong final height, and good readings may be blamed.
 
 ## The demo and the benchmarks
 Each makes up 50,000 seedlings with 40 measurements each, of which one in twenty has a mishap. In the
@@ -159,6 +202,9 @@ One seedling of 100,000 readings, with one in twenty bad, takes about 0.1 s. A s
 nothing takes longest: about 1.5 s for a whole season with far too tight a tolerance, and up to 5 s
 for 100,000 readings.
 
+A few trusted days add no time if their readings are good. With three of forty days trusted, and a
+slipped decimal point that may fall on those too, a season takes about 1.4 times as long.
+
 ## What's proved
 These hold of `fit` itself, for any batch and any `max_steps`. The claims are in seedlings.stet and
 proved.stet, and the one on a single step is in fitting/search.stet.
@@ -182,7 +228,7 @@ proved.stet, and the one on a single step is in fitting/search.stet.
   larger one.
 - `fit` never gives the mark `erratic`.
 
-These hold of `fit_robustly`, for any batch, tolerance and `max_steps`. The claims are in
+These hold of `fit_robustly`, for any batch, tolerance, `max_steps` and trusted days. The claims are in
 seedlings.stet and proved.stet, and use the terms in fitting/rules.stet.
 - It fails exactly when the tolerance isn't above zero. It always ends, and never panics.
 - Each seedling gets one result, in order. Its fit and positions are the same whichever plants share
@@ -192,6 +238,9 @@ seedlings.stet and proved.stet, and use the terms in fitting/rules.stet.
 - If it gives error bars, every reading that it kept is within tolerance. A usable reading is set
   aside only if there are error bars, and it's out of tolerance of their curve.
 - The positions ascend and are in the list, and include every NaN and infinity.
+- A usable reading on a trusted day is never set aside.
+- A seedling with no usable reading on a trusted day gets the same fit and positions, bit for bit, as
+  when no day is trusted.
 - Every result follows the four numbered rules above. The search checks each set against rule 3 before
   it takes it. That it finds a set, or blames the readings that are really bad, is only tested.
 
@@ -217,6 +266,8 @@ sorts long seedlings and shares the work among cores.
   frames, with bars that hold the truth about two times in three. test/spoiled_season.sh checks that
   on seasons of 50,000, and rescues a seedling of 100,000 readings. It prints its times, but doesn't
   check them.
+- With their harvest trusted, at least as many seedlings with a slipped decimal point settle, and nearly
+  all of those that had lost their harvest get a final height within 6 mm of the truth.
 - The built program's vector instructions give the plain version's results. test/full_season.sh
   compares over 250,000 fits, both with AVX-512 (where the processor has it) and without. They include
   every size up to 300 measurements, and seedlings of up to 70,002 among short ones.
@@ -238,6 +289,7 @@ sorts long seedlings and shares the work among cores.
 | search.stet | Damping, accepting a step, stopping and marking the result |
 | robust.stet | Decides which of a seedling's readings `fit_robustly` sets aside |
 | outliers.stet | Searches for a few readings without which the rest settle |
+| trusted.stet | Says whether a day is trusted |
 | rules.stet | The rules for setting readings aside, for claims only |
 | plain.stet | The same arithmetic, written separately for one seedling at a time |
 | model.stet | What becomes of one seedling, for claims only. Both versions are proved to match it |
