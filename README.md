@@ -211,19 +211,19 @@ proved.stet, and the one on a single step is in fitting/search.stet.
 - Each seedling gets one result, in order. It's the same, bit for bit, as that of the plain version
   in fitting/plain.stet, whichever plants share its batch and wherever it comes in the list. All NaNs
   count as one value.
-- `fit` always returns, and never panics. A few indexes are still checked at run time, but those
-  checks can't fail.
+- `fit` always returns, and never panics.
 - A seedling is marked as not finite, as having too little data or as never emerged exactly when the
-  table above says so, and gets the first of those that applies. The index is that of the first bad
-  measurement. Every other seedling gets a curve.
+  table of results says so. If several apply, it gets the first that's named here. `not_finite` gives
+  the index of the first bad measurement. Every other seedling gets a curve.
 - `steps` is at most `max_steps`, and `squared_error` is the computed error of that curve on that
   seedling. The exception is a search that could accept no curve, not even its guess, as when the
   squares overflow. That's undetermined, and its error is infinite.
-- Any other search gets the first mark that applies to its curve, in the order that NOTES.md gives.
-  If none does, it has error bars. They're worked out at that curve, and are finite and not negative.
-- A seedling with error bars passes both tests above, of its midpoint and its rate, on the numbers
-  that are returned and wherever its latest day comes in the list. An inconclusive one fails at least
-  one of them, with the error bars that it would have had.
+- Any other curve gets the first of these marks that applies: undetermined, unsettled, not growing,
+  inconclusive. If none does, it has error bars. They're worked out at that curve, and are finite and
+  not negative.
+- A seedling with error bars was measured at least two standard errors past its fitted midpoint, and
+  its rate's standard error is at most a quarter of its rate. An inconclusive one fails at least one of
+  those tests, with the error bars that it would have had.
 - A step is accepted only if it lowers the squared error, and allowing more steps never gives a
   larger one.
 - `fit` never gives the mark `erratic`.
@@ -241,15 +241,22 @@ seedlings.stet and proved.stet, and use the terms in fitting/rules.stet.
 - A usable reading on a trusted day is never set aside.
 - A seedling with no usable reading on a trusted day gets the same fit and positions, bit for bit, as
   when no day is trusted.
-- Every result follows the four numbered rules above. The search checks each set against rule 3 before
-  it takes it. That it finds a set, or blames the readings that are really bad, is only tested.
+- Every result follows the four numbered rules under "Setting aside bad readings". The search checks
+  each set of readings against rule 3 before it takes it.
 
-**Where the proofs stop.** They're about floats as they're computed, with their rounding. They use
-the package's own curve, equations, stopping rule and formula for error bars, so a mistake that was
-made in both those and the plain version would pass. They don't say that a search ever accepts a
-curve or settles, that a settled curve is the best one, or how often its error bars hold the truth.
-They don't cover time, or running out of memory. They trust the compiler and Stet's library, which
-sorts long seedlings and shares the work among cores.
+**Where the proofs stop.**
+- They don't say that a search ever accepts a curve or settles, that a settled curve is the best one,
+  or how often its error bars hold the truth.
+- They don't say that `fit_robustly` finds the bad readings, or blames only those. That's only tested,
+  and it sometimes fails. Good readings can be set aside if the rest settle on a wrong curve, such as
+  the latest readings of a seedling that's still growing. REVIEWS.md has examples.
+- They use the package's own curve, equations, stopping rule, test for an undetermined fit and formula
+  for error bars. A mistake that was made in both those and the plain version would pass.
+- "Within tolerance" is measured by `curve.height_at`. That this gives the fitted curve's height is
+  only tested.
+- They're about floats as they're computed, with their rounding. They don't cover time, or running out
+  of memory. They trust the compiler and Stet's library, which sorts long seedlings and shares the work
+  among cores.
 
 ## What's only tested
 - The arithmetic is right: the exponential, the derivatives, the Cholesky solve and the error bars,
