@@ -63,3 +63,72 @@ These keep to the written rules, or are gaps that README.md or NOTES.md names, b
 The rules in README.md match their claims, but it left out two gaps, which it now names. The claims
 share `height_at` with the code, and none ties it to the curve that's fitted. They also take the test
 for `undetermined` from the code.
+
+## 2027-01-07, at 4ca355b
+I added the package to a fresh project with `stet add`, and called it on seedlings made from known
+curves. I looked where the last review didn't, and its two bugs are still open. Unless I say otherwise,
+the curves are the demo's, the noise is 2 mm and the tolerance is 10.
+- `fit`: fast, slow, early, late and tiny growers on nine schedules, gaps over the growth, empty pots,
+  coarse rulers, repeated rows, and long seedlings among short ones. I found no bug in it.
+- `fit_robustly`: a frequent camera followed by a ruler, cameras that die, error codes from -9999 to
+  1.7e308 as heights, codes and timestamps as days, ten schedules with trusted days, and `max_steps`
+  from 0 to 10^9. I compared it with deleting just the bad readings. Nothing panicked or hung.
+
+### Bugs
+All three are in `fit_robustly`. Each result meets the proved rules, which don't say which readings are
+the right ones to blame. Each input has one bad reading, and settles correctly once that's deleted.
+
+**1. One early blip throws away a finished season's ruler readings, and a 200 mm plant settles at 2.5.**
+- Input: 56 camera readings, on days 0, 0.25, … 13.75. Positions 0 to 40 read 0, 41 to 51 read 1, and
+  52 to 55 read 2, except that position 8 reads 20. Then days 14, 21, 28, 35 and 42 read 2, 34, 154, 196
+  and 200. No day is trusted.
+- Right: only position 8 is set aside, and it's settled at 199.9 ± 0.2. The truth is 200, and even plain
+  `fit` gives 199.9 ± 2.0, with the blip left in.
+- Seen: it sets aside [8, 57, 58, 59, 60], and is **settled at 2.5 ± 0.5**. Tolerances of 5 and 15 give
+  the same. Trusting day 42 mends it, but trusting day 21 makes it erratic.
+- With noise, an hourly camera for a week, those five ruler days and one frame 20 mm too high, 49 of
+  10,000 settle at under half their height, and 227 lose a good ruler reading. `fit` has only one of them
+  over five standard errors out.
+- It's akin to the last review's first bug, but this plant has stopped growing, and its late readings
+  back each other up. So README.md's warnings about a lone late reading and a growing seedling miss it.
+
+**2. Trusting a good harvest makes it blame other good readings, and spoils a fit that was right.**
+- Input: 168 camera readings, on days 0, 1/24, … 167/24. Positions 0 to 149 read 0, and the rest read 1,
+  except that position 48 reads 20. Then days 14, 21, 28, 35 and 42 read 14, 79, 99, 100 and 100. Day 42
+  is trusted.
+- Right: only position 48 is set aside, with rate 0.454 ± 0.003 and midpoint 18.06 ± 0.03. The truth is
+  0.45 and 18. That's what it returns with no day trusted, and it keeps the harvest then too.
+- Seen: it sets aside [48, 168, 169], and is **settled with rate 1.69 ± 0.14 and midpoint 9.5 ± 0.2**.
+  That curve is at 99.6 on day 14, when the plant measured 14.
+- Of the 10,000 noisy seedlings above, 471 have just their blip set aside with no day trusted, and lose
+  good ruler readings once day 42 is. Most stay within five standard errors. NOTES.md says that trust
+  can change which set is found, but README.md recommends it as the cure for blamed readings. With all
+  five ruler days trusted, only one is that far out.
+
+**3. One dropped frame among forty evenly spaced readings can cost a fast grower its growth.**
+- Input: days 0, 3, … 117, where only day 30's frame is bad. The heights are 3, 0, -1, 4, 1, 0, -2, 9, 51,
+  82, 0, 91, 92, 91, 92, 87, 90, 90, 90, 92, 93, 93, 97, 92, 92, 94, 92, 93, 91, 91, 94, 94, 93, 94, 90,
+  93, 96, 96, 90, 92.
+- Right: only position 10 is set aside, with rate 0.75 ± 0.06 and midpoint 23.8 ± 0.1. The truth is 0.74
+  and 23.84.
+- Seen: it sets aside positions 8 to 14, and is **settled with rate 0.22 ± 0.02 and midpoint 33.1 ± 1.1**.
+  The plant had been measured at 82 of its 92 mm on day 27.
+- With rates from 0.5 to 1 on those days, and one frame that reads 0, good readings are blamed for 180 of
+  10,000, and 5 settle over ten standard errors out. With the demo's rates it's 12 and none. README.md
+  warns about few readings, late ones and long runs of bad ones, and this is none of those.
+
+### For the owner to decide
+These keep to the written rules, or are gaps that README.md or NOTES.md names, but could hurt a user.
+- **A coarse ruler gives bars that are far too narrow.** A grown plant reads the same every day, so its
+  errors aren't independent. Measured daily for 60 days to the nearest 5 mm, with noise of 1 mm, the final
+  height's bar holds the truth 40% of the time. Over 120 days it's 17%. README.md names the assumption,
+  but not that rounding breaks it.
+- **A repeated row turns too little data into a perfect fit.** Heights 5, 40 and 90 on days 7, 14 and 21
+  are `too_little_data`. With the last row listed twice, they settle at 100.87 ± 0.00000003.
+- **A camera that dies before the ruler takes over isn't handled well.** Take days 0 to 19, and trusted
+  days 30, 45 and 60. If the last two frames read 0, a good reading is blamed for 3% of seedlings. If the
+  last four do, 54% lose the bars that they'd have without those frames. README.md's figure for a run of
+  zeros is one in eight.
+- **A search that finds nothing can outlast README.md's "up to 5 s".** For 100,000 readings of a
+  seedling's first six days, with one slip and a tolerance of 3, it took 7 s here, where `fit` took
+  0.1 s. With two trusted days it took 12 s. At a tolerance of 10 with `max_steps` of 10,000, it took 99 s.
