@@ -15,14 +15,19 @@ fn trusting(trusted_days: [F64], readings: List<Measurement>) -> RobustFit {
   seedlings.fit_robustly([readings], 10.0, trusted_days: trusted_days)[0]
 }
 
-test "a harvest that isn't trusted can be blamed" {
+test "one bad reading doesn't cost a harvest, even if that isn't trusted" {
   one = seedlings.fit_robustly([sunflower], 10.0)[0]
-  expect one.set_aside == [8, 9] and final_height(one.fit) == "86.6 ± 11.7"
+  expect one.set_aside == [8] and final_height(one.fit) == "164.3 ± 1.9"
   expect trusting([], sunflower) == one
   expect trusting([45.5, F64.nan(), F64.infinity()], sunflower) == one
 
   other = seedlings.fit_robustly([pea], 10.0)[0]
-  expect other.set_aside == [5, 9] and final_height(other.fit) == "126.4 ± 4.6"
+  expect other.set_aside == [5] and final_height(other.fit) == "145.1 ± 3.1"
+}
+
+test "two readings are set aside where no one reading is to blame" {
+  one = trusting([], measured([3.4, 5.4, 0.0, 17.6, 32.0, 0.0, 72.6, 0.0, 91.7, 93.9]))
+  expect one.set_aside == [5, 7] and final_height(one.fit) == "94.4 ± 2.9"
 }
 
 test "a trusted harvest stays, and a frame that reads 0 goes" {

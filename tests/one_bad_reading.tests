@@ -1,0 +1,106 @@
+// Checks that one bad reading costs a seedling no good ones, on schedules where it easily could.
+
+import seedlings { Fit, Measurement, RobustFit }
+import ./figures { final_height, midpoint, rate }
+
+// Readings that start on day 0, and are some days apart.
+fn evenly(apart: F64, heights: [F64]) -> List<Measurement> {
+  List.filled_by(heights.size, i => Measurement { day: apart * F64(i), height: heights[i] })
+}
+
+// A reading a week, from day 14.
+fn by_ruler(heights: [F64]) -> List<Measurement> {
+  evenly(7.0, heights).map(m => Measurement { ..m, day: m.day + 14.0 })
+}
+
+fn robustly(readings: List<Measurement>, trusted_days: [F64] = []) -> RobustFit {
+  seedlings.fit_robustly([readings], 10.0, trusted_days: trusted_days)[0]
+}
+
+fn fit(readings: List<Measurement>) -> Fit { seedlings.fit([readings])[0] }
+
+test "an early blip from the camera costs no ruler reading" {
+  var camera = List.filled(41, 0.0) + List.filled(11, 1.0) + List.filled(4, 2.0)
+  camera[8] = 20.0
+  readings = evenly(0.25, camera) + by_ruler([2.0, 34.0, 154.0, 196.0, 200.0])
+
+  one = robustly(readings)
+  expect one.set_aside == [8] and final_height(one.fit) == "199.9 ± 0.2"
+  expect robustly(readings, [21.0]) == one
+}
+
+test "a seedling that's still growing keeps its readings and is marked, if a frame reads 0" {
+  early = [0.0, 3.3, -2.6, 1.1, 1.7, 0.9, 2.5, 3.8, 6.1, 7.0]
+  late = [8.4, 16.2, 20.6, 26.6, 0.0, 35.0, 42.5, 57.9, 67.1, 74.8]
+  readings = evenly(1.0, early[..] + late[..])
+
+  whole = fit(readings).attempt() else panic("it should have a curve")
+  expect robustly(readings) == RobustFit { fit: :erratic(whole), set_aside: [] }
+  expect whole.curve.final_height.to_fixed(1) == "196.7"
+}
+
+test "a seedling that's still growing keeps its readings and its mark, if its last height slips" {
+  early = [3.7, -0.8, -0.8, 1.8, -1.7, -1.7, 1.2, 0.2, 0.9, 3.1]
+  late = [5.6, 6.6, 15.4, 21.1, 29.1, 36.4, 52.6, 71.9, 86.1, 1012.0]
+  readings = evenly(1.0, early[..] + late[..])
+
+  expect robustly(readings) == RobustFit { fit: fit(readings), set_aside: [] }
+  expect fit(readings) is :unsettled(_)
+}
+
+test "trusting a good harvest costs no ruler reading" {
+  var camera = List.filled_by(168, i => {
+    Measurement { day: F64(i) / 24.0, height: if i < 150 { 0.0 } else { 1.0 } }
+  })
+
+  camera[48].height = 20.0
+  readings = camera + by_ruler([14.0, 79.0, 99.0, 100.0, 100.0])
+
+  one = robustly(readings)
+  expect one.set_aside == [48]
+  expect rate(one.fit) == "0.454 ± 0.003" and midpoint(one.fit) == "18.06 ± 0.03"
+  expect robustly(readings, [42.0]) == one
+}
+
+fn fast_grower() -> List<Measurement> {
+  early = [3, 0, -1, 4, 1, 0, -2, 9, 51, 82, 0, 91, 92, 91, 92, 87, 90, 90, 90, 92]
+  late = [93, 93, 97, 92, 92, 94, 92, 93, 91, 91, 94, 94, 93, 94, 90, 93, 96, 96, 90, 92]
+  evenly(3.0, (early[..] + late[..]).map(height => F64(height)))
+}
+
+test "a dropped frame costs a fast grower no other reading" {
+  one = robustly(fast_grower())
+  expect one.set_aside == [10]
+  expect one.fit is :settled(found, errors)
+    and "{found.curve.rate.to_fixed(2)} ± {errors.rate.to_fixed(2)}" == "0.75 ± 0.06"
+    and "{found.curve.midpoint.to_fixed(1)} ± {errors.midpoint.to_fixed(1)}" == "23.8 ± 0.1"
+}
+
+test "a dropped frame on a trusted day stays, and there are no error bars" {
+  one = robustly(fast_grower(), [30.0])
+  expect one.set_aside == []
+  expect one.fit is :erratic(found) and found.curve.final_height.to_fixed(1) == "92.8"
+}
+
+test "a slipped decimal point is found wherever it's listed on its day" {
+  visits = [
+    [0.0, 1.4, -1.9],
+    [-1.7, -0.6, 3.9],
+    [32.5, 334.0, 31.5],
+    [152.5, 150.2, 150.8],
+    [185.3, 182.9, 186.6],
+  ]
+
+  var readings = List<Measurement>()
+  for week, heights in visits {
+    for height in heights {
+      readings.push(Measurement { day: F64(7 * week + 7), height })
+    }
+  }
+
+  position = each(6, 7, 8)
+  readings.swap(7, position)
+
+  one = robustly(readings)
+  expect one.set_aside == [position] and final_height(one.fit) == "187.0 ± 1.2"
+}
