@@ -220,6 +220,32 @@ pub proof fn other_days_change_nothing(
   revise_ignores_other_days(batch[i], tolerance, max_steps, TrustedDays(trusted_days))
 }
 
+// A seedling with a lone culprit loses at most one usable reading. If that culprit gives a settled
+// fit, it loses exactly one, and gets error bars.
+pub proof fn one_bad_reading_costs_no_others(
+  batch: [List<Measurement>],
+  i: Size,
+  culprit: Size,
+  tolerance: F64,
+  max_steps: Size,
+  trusted_days: [F64],
+) {
+  require i < batch.size
+
+  usable = rules.usable(batch[i])
+
+  require rules.may_have_culprit(usable, tolerance, max_steps), culprit < usable.size
+  require rules.is_lone_culprit(usable, culprit, tolerance, max_steps, trusted_days)
+
+  claim if fit_robustly(batch, tolerance, max_steps, trusted_days) returns results {
+    blamed = results[i].set_aside.count(position => is_number(batch[i][position]))
+    blamed <= 1
+      and if model.fit_one(rules.all_but(usable, culprit), max_steps) is :settled(_, _) {
+        results[i].fit is :settled(_, _) and blamed == 1
+      }
+  }
+}
+
 pub spec fn is_same_but_for_erratic(robust: Fit, usual: Fit) -> Bool {
   :erratic(found) = robust else return identical(robust, usual)
   usual is :settled(same, _) | :inconclusive(same) and identical(same, found)

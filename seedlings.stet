@@ -164,6 +164,12 @@ pub fn fit_robustly(
     }
   }
 
+  claim if succeeds {
+    every i, given in seedlings {
+      rules.heeds_culprits(result[i].fit, rules.usable(given), tolerance, max_steps, trusted_days)
+    }
+  }
+
   if not (tolerance > 0.0) { fail BadTolerance { tolerance } }
 
   trusted = TrustedDays(trusted_days)

@@ -20,6 +20,7 @@ pub fn revise(
   claim rules.is_allowed(result.fit, rules.usable(given), tolerance, max_steps)
   claim rules.are_set_aside(result.set_aside, given, result.fit, tolerance)
   claim rules.keeps_days(result.fit, given, tolerance, trusted.days)
+  claim rules.heeds_culprits(result.fit, rules.usable(given), tolerance, max_steps, trusted.days)
 
   // Most seedlings need no copy, and no other fit.
   if whole is not :not_finite(_) and not leaves_some_out(whole, given, tolerance) {

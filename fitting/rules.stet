@@ -60,6 +60,59 @@ pub spec fn is_allowed(fit: Fit, readings: [Measurement], tolerance: F64, max_st
   qualifies(fit, readings, tolerance, max_steps) or is_demoted(fit, first)
 }
 
+pub spec fn all_but(readings: [Measurement], k: Int) -> [Measurement] {
+  require 0 <= k < readings.size
+
+  readings[..k] + readings[k + 1..]
+}
+
+// Whether a reading's day isn't trusted, and deleting just that one gives a settled or inconclusive
+// fit that has it out of tolerance and all the others within.
+pub spec fn is_lone_culprit(
+  readings: [Measurement],
+  k: Int,
+  tolerance: F64,
+  max_steps: Size,
+  days: [F64],
+) -> Bool {
+  require 0 <= k < readings.size <= longest_list
+
+  rest = model.fit_one(all_but(readings, k), max_steps)
+  rest is :settled(found, _) | :inconclusive(found)
+    and not is_listed(readings[k].day, days)
+    and every j, m in readings { is_within(m, found.curve, tolerance) == (j != k) }
+}
+
+// Whether the rule on lone culprits applies to a seedling with these usable readings.
+pub spec fn may_have_culprit(readings: [Measurement], tolerance: F64, max_steps: Size) -> Bool {
+  8 <= readings.size <= 200 and not stands(model.fit_one(readings, max_steps), readings, tolerance)
+}
+
+// Whether the rule on lone culprits lets a seedling with these usable readings end with this fit.
+pub spec fn heeds_culprits(
+  fit: Fit,
+  readings: [Measurement],
+  tolerance: F64,
+  max_steps: Size,
+  days: [F64],
+) -> Bool {
+  if not may_have_culprit(readings, tolerance, max_steps) { return true }
+
+  every k in 0..readings.size {
+    if is_lone_culprit(readings, k, tolerance, max_steps, days) {
+      if fit is :settled(_, _) {
+        any j in 0..readings.size {
+          is_lone_culprit(readings, j, tolerance, max_steps, days)
+            and identical(fit, model.fit_one(all_but(readings, j), max_steps))
+        }
+      } else {
+        model.fit_one(all_but(readings, k), max_steps) is :inconclusive(_)
+          and is_demoted(fit, model.fit_one(readings, max_steps))
+      }
+    }
+  }
+}
+
 // Whether a seedling that ends with this fit keeps a reading.
 pub spec fn keeps(fit: Fit, m: Measurement, tolerance: F64) -> Bool {
   :settled(found, _) = fit else return is_number(m)

@@ -12,8 +12,33 @@ fn is_within(m: Measurement, curve: Curve, tolerance: F64) -> Bool {
   (m.height - curve.height_at(m.day)).abs() <= tolerance
 }
 
+// The fit that each lone culprit gives, where the rule on them applies.
+fn culprits_fits(usable: [Measurement], tolerance: F64, max_steps: Size, days: [F64]) -> List<Fit> {
+  var fits = List<Fit>()
+  if not (8 <= usable.size <= 200) { return fits }
+
+  for k, suspect in usable {
+    others = usable[..k] + usable[k + 1..]
+    fit = plain.fit([others], max_steps)[0]
+    if fit is :settled(found, _) | :inconclusive(found)
+        and not days.has(suspect.day)
+        and not is_within(suspect, found.curve, tolerance)
+        and others.all(m => is_within(m, found.curve, tolerance)) {
+      fits.push(fit)
+    }
+  }
+
+  fits
+}
+
 // Checks one result by the rules, with the plain version's fits.
-fn expect_allowed(one: RobustFit, given: [Measurement], tolerance: F64, max_steps: Size) {
+fn expect_allowed(
+  one: RobustFit,
+  given: [Measurement],
+  tolerance: F64,
+  max_steps: Size,
+  trusted_days: [F64] = [],
+) {
   positions = List.filled_by(given.size, i => i)
   expect one.set_aside == positions.filter(i => one.set_aside.has(i))
 
@@ -24,6 +49,14 @@ fn expect_allowed(one: RobustFit, given: [Measurement], tolerance: F64, max_step
 
   first = plain.fit([usable], max_steps)[0]
   if first.attempt() is some(found) and not usable.all(m => is_within(m, found.curve, tolerance)) {
+    culprits = culprits_fits(usable, tolerance, max_steps, trusted_days)
+    settled = culprits.filter(fit => fit is :settled(_, _)).map(fingerprint)
+    if not settled.is_empty() {
+      expect blamed.size == 1 and settled.has(fingerprint(one.fit))
+    } else if not culprits.is_empty() {
+      expect blamed.is_empty()
+    }
+
     if blamed.is_empty() {
       expected: Fit = if first is :settled(_, _) | :inconclusive(_) {
         :erratic(found)
@@ -83,12 +116,46 @@ test "trusted readings stay, the other rules hold, and other seedlings don't cha
 
   for i, one in seedlings.fit_robustly(batch, tolerance, trusted_days: days) {
     given = batch[i]
-    expect_allowed(one, given, tolerance, 100)
+    expect_allowed(one, given, tolerance, 100, days)
     expect not one.set_aside.any(k => is_usable(given[k]) and days.has(given[k].day))
     if not given.any(m => is_usable(m) and days.has(m.day)) {
       usual = seedlings.fit_robustly([given], tolerance)[0]
       expect fingerprint(one.fit) == fingerprint(usual.fit) and one.set_aside == usual.set_aside
     }
+  }
+}
+
+// The days of a season that's even, cut short, bunched into visits, or starts under a camera.
+fn any_days(edit rng: random.Rng) -> List<F64> {
+  count = 8 + rng.below(17)
+  match rng.below(4) {
+    0 => List.filled_by(count, i => F64(7 * i))
+    1 => List.filled_by(count, i => F64(i + 20 - count))
+    2 => List.filled_by(count, i => F64(7 + 7 * (5 * i / count)))
+    else => List.filled_by(count, i => 0.5 * F64(i)) + [14.0, 21.0, 28.0, 35.0, 42.0]
+  }
+}
+
+// A healthy seedling with one bad reading, which may be shuffled, and may have a NaN too.
+fn misread_once(edit rng: random.Rng) -> List<Measurement> {
+  truth = made_up.curve(edit rng)
+  var readings = any_days(edit rng).map(day => {
+    Measurement { day, height: truth.height_at(day) + 2.0 * rng.normal() }
+  })
+
+  edit bad = readings[rng.below(readings.size)]
+  bad.height = [0.0, 10.0 * bad.height, bad.height + 20.0][rng.below(3)]
+  if rng.chance(0.2) { readings.push(Measurement { day: 1.0, height: F64.nan() }) }
+  if rng.chance(0.5) { rng.shuffle(edit readings) }
+  readings
+}
+
+test "a lone culprit costs no other reading, on any schedule and with any trust" (seed: u32) {
+  var rng = random.new(seed)
+  batch = List.filled_by(10, _ => misread_once(edit rng))
+  days = [14.0, 21.0, 35.0, 42.0].filter(_ => rng.chance(0.3))
+  for i, one in seedlings.fit_robustly(batch, 10.0, trusted_days: days) {
+    expect_allowed(one, batch[i], 10.0, 100, days)
   }
 }
 
