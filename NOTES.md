@@ -1,10 +1,5 @@
 # Notes
 
-## Open question
-- Should a seedling get error bars though a trusted reading is out of tolerance of its curve? The
-  ticket on trusted days doesn't say, so rule 10 stands, and it gets none. Unless setting others aside
-  brings that reading within tolerance, it keeps all its usable readings and is marked.
-
 ## Rules that must always hold
 1. My seedling gets the same result, to the last bit, as the plain version gives it alone, whichever
    plants share its batch and wherever it comes in the list.
@@ -24,8 +19,8 @@ they hold of the ones that it keeps, apart from the mark `erratic`. It also has 
 
 9. If I delete the readings that were set aside and use `fit`, I get the same result to the last bit,
    apart from the mark `erratic`, which `fit` never gives.
-10. If it gives error bars, every reading that it kept is within tolerance of that curve. No usable
-    reading that's within tolerance of the returned curve is set aside.
+10. If it gives error bars, every reading that it kept is within tolerance of that curve, even a
+    trusted one. No usable reading that's within tolerance of the returned curve is set aside.
 11. My seedling gets the same result and positions whichever plants share its batch, and can't crash
     or hang it.
 12. A reading that holds a NaN or an infinity is always set aside. Usable ones are set aside only if
@@ -35,6 +30,16 @@ they hold of the ones that it keeps, apart from the mark `erratic`. It also has 
     counts among the usable readings in rule 12.
 14. If my seedling has no usable reading on a trusted day, it gets the same result and positions, to
     the last bit, as when no day is trusted.
+
+The last two are for a seedling with 8 to 200 usable readings, whose fit of them all has a curve that
+leaves some out of tolerance. A usable reading is a *lone culprit* if its day isn't trusted, and
+deleting just that one gives a settled or inconclusive fit that has it out of tolerance and all the
+others within.
+
+15. If my seedling has a lone culprit, at most one usable reading is set aside. If all its lone
+    culprits give inconclusive fits, none is, and it's marked as when no set is found.
+16. If a lone culprit gives a settled fit, my seedling gets error bars, with exactly one usable
+    reading set aside, which is such a culprit.
 
 ## Other rules that a user would notice
 - A search has settled when an undamped step would remove less than 1e-8 of the squared error, or
@@ -61,13 +66,16 @@ they hold of the ones that it keeps, apart from the mark `erratic`. It also has 
 - Heights whose squares overflow or vanish (beyond about 1e154, or under about 1e-158) come back
   undetermined or unsettled, and the curve that comes with such a mark may hold a NaN.
 - Each core needs 128 to 256 bytes of scratch space for each measurement of its longest seedling, and
-  up to 128 more if seedlings that long are out of order.
-- `fit_robustly` makes several fits of a seedling that has bad readings. `max_steps` limits each one,
-  and `steps` counts only those of the fit that's returned.
-- Where several sets of readings qualify, it takes the first that it finds, which needn't be the
-  smallest. Its search sorts the readings by day too, so their order matters as little as it does to
-  `fit`.
+  up to 128 more if seedlings that long are out of order. Looking for a lone culprit takes up to
+  0.7 MB more.
+- `fit_robustly` makes several fits of a seedling that has bad readings, and may make one more for
+  each reading. `max_steps` limits each one, and `steps` counts only those of the returned fit.
+- Where several lone culprits give settled fits, the one that the search for a set blames by itself
+  goes. If it blames none or several, the one whose fit has the least squared error goes.
+- Where there's no lone culprit, or over 200 usable readings, it takes the first qualifying set that
+  it finds, which needn't be the smallest. That search sorts the readings by day too, but the order
+  within a day can change which set it finds, or whether it finds one.
 - No reading is within tolerance of a curve whose height on that day is a NaN.
 - Days are compared with trusted days as numbers, so 0 and -0 are the same day.
-- Trusted readings steer the search. So trusting one that would have stayed anyway can change which
-  qualifying set is found, and very rarely whether one is.
+- Trusted readings steer that search. So trusting one that would have stayed anyway can change which
+  lone culprit goes. Without one, it can change which set is found, and very rarely whether one is.

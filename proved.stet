@@ -244,6 +244,12 @@ pub proof fn one_bad_reading_costs_no_others(
         results[i].fit is :settled(_, _) and blamed == 1
       }
   }
+
+  if fit_robustly(batch, tolerance, max_steps, trusted_days) returns results {
+    one = results[i]
+    counting_positions(batch[i], one.set_aside, one.fit, tolerance)
+    robust.one_reading_goes_at_most(one.fit, usable, culprit, tolerance, max_steps, trusted_days)
+  }
 }
 
 pub spec fn is_same_but_for_erratic(robust: Fit, usual: Fit) -> Bool {

@@ -129,6 +129,9 @@ BadTolerance is Shown {
 // infinity always go. Up to one in five of eight or more others go too, if the rest then settle on
 // a curve that's within `tolerance` of all their heights, and of none of those that went.
 //
+// Among up to 200 finite readings, one that explains a poor fit by itself costs no others. If the
+// rest settle without it, just one reading goes. If they're only inconclusive, they all stay.
+//
 // A finite reading whose day equals one of `trusted_days` never goes. It has the same weight as any
 // other, and like any other, has to be within tolerance for the fit to have error bars.
 pub fn fit_robustly(
@@ -174,8 +177,23 @@ pub fn fit_robustly(
 
   trusted = TrustedDays(trusted_days)
   fits = fit(seedlings, max_steps)
-  parallel.filled_by(
+  results = parallel.filled_by(
     seedlings.size,
     i => robust.revise(seedlings[i], fits[i], tolerance, max_steps, trusted),
   )
+
+  prove every i, given in seedlings {
+    rules.heeds_culprits(results[i].fit, rules.usable(given), tolerance, max_steps, trusted_days)
+  } by {
+    robust.other_days_make_no_culprits(
+      results[i].fit,
+      rules.usable(given),
+      tolerance,
+      max_steps,
+      trusted.days,
+      trusted_days,
+    )
+  }
+
+  results
 }

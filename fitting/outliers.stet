@@ -11,7 +11,7 @@ import ./schedule { fit_alone }
 import ./trusted { TrustedDays }
 
 // With fewer readings than this, none is blamed.
-const fewest_readings = 8
+pub const fewest_readings = 8
 
 // Most searches take one round, but thousands of readings and a tight tolerance can take a dozen.
 // One that still leaves out too many readings after the first few hardly ever recovers.

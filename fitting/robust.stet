@@ -1,12 +1,15 @@
 // Decides which of one seedling's readings are set aside.
 
-import ../seedlings { Fit, Measurement, RobustFit }
+import ../seedlings { Curve, Fit, Measurement, RobustFit }
+import ./culprits
 import ./model
 import ./outliers { Band }
 import ./rules
 import ./schedule { fit_alone }
 import ./start { is_finite }
 import ./trusted { TrustedDays }
+
+part proofs/culprits
 
 // What `fit_robustly` gives a seedling, where `whole` is the fit of all its readings.
 pub fn revise(
@@ -32,12 +35,46 @@ pub fn revise(
   fit = if leaves_some_out(first, usable, tolerance) {
     // Days that match none of its readings never reach the search, so they can't sway it.
     own = if trusted.has_any(usable) { trusted } else { TrustedDays([]) }
-    outliers.fit_without(usable, tolerance, max_steps, own) else as_erratic(first)
+    rescue(usable, tolerance, max_steps, own) else as_erratic(first)
   } else {
     first
   }
 
   RobustFit { fit, set_aside: set_aside(given, fit, tolerance) }
+}
+
+// A settled fit without a few of the readings, or none if they all have to stay.
+fn rescue(usable: [Measurement], tolerance: F64, max_steps: Size, trusted: TrustedDays) -> Fit? {
+  proved require model.are_numbers(usable)
+  claim if result is some(fit) { rules.qualifies(fit, usable, tolerance, max_steps) }
+  claim if result is some(fit) { rules.keeps_days(fit, usable, tolerance, trusted.days) }
+  claim every k in 0..usable.size {
+    if 8 <= usable.size <= 200
+        and rules.is_lone_culprit(usable, k, tolerance, max_steps, trusted.days) {
+      if result is some(fit) {
+        rules.is_culprits_fit(fit, usable, tolerance, max_steps, trusted.days)
+      } else {
+        model.fit_one(rules.all_but(usable, k), max_steps) is :inconclusive(_)
+      }
+    }
+  }
+
+  searched = outliers.fit_without(usable, tolerance, max_steps, trusted)
+  if not (outliers.fewest_readings <= usable.size <= culprits.most_readings) { return searched }
+
+  // If the search blames just one reading, that's a lone culprit, and no other need be tried.
+  if searched is some(fit)
+      and fit is :settled(found, _)
+      and Band { curve: found.curve, tolerance }.count_outside(usable) == 1 {
+    proof one_blamed_is_culprit(fit, usable, tolerance, max_steps, trusted.days)
+    return searched
+  }
+
+  lone = culprits.fit_without(usable, tolerance, max_steps, trusted) else return searched
+  if lone is not :settled(_, _) { return none }
+
+  proof culprits_fit_qualifies(lone, usable, tolerance, max_steps, trusted.days)
+  lone
 }
 
 // Whether a fit has a curve, and some reading isn't within tolerance of it.

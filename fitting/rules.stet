@@ -66,6 +66,11 @@ pub spec fn all_but(readings: [Measurement], k: Int) -> [Measurement] {
   readings[..k] + readings[k + 1..]
 }
 
+// Whether just the reading at position `k` is out of tolerance.
+pub spec fn misses_only(curve: Curve, readings: [Measurement], k: Int, tolerance: F64) -> Bool {
+  every j, m in readings { is_within(m, curve, tolerance) == (j != k) }
+}
+
 // Whether a reading's day isn't trusted, and deleting just that one gives a settled or inconclusive
 // fit that has it out of tolerance and all the others within.
 pub spec fn is_lone_culprit(
@@ -80,7 +85,23 @@ pub spec fn is_lone_culprit(
   rest = model.fit_one(all_but(readings, k), max_steps)
   rest is :settled(found, _) | :inconclusive(found)
     and not is_listed(readings[k].day, days)
-    and every j, m in readings { is_within(m, found.curve, tolerance) == (j != k) }
+    and misses_only(found.curve, readings, k, tolerance)
+}
+
+// Whether a fit is the one that some lone culprit gives.
+pub spec fn is_culprits_fit(
+  fit: Fit,
+  readings: [Measurement],
+  tolerance: F64,
+  max_steps: Size,
+  days: [F64],
+) -> Bool {
+  require readings.size <= longest_list
+
+  any k in 0..readings.size {
+    is_lone_culprit(readings, k, tolerance, max_steps, days)
+      and identical(fit, model.fit_one(all_but(readings, k), max_steps))
+  }
 }
 
 // Whether the rule on lone culprits applies to a seedling with these usable readings.
@@ -101,10 +122,7 @@ pub spec fn heeds_culprits(
   every k in 0..readings.size {
     if is_lone_culprit(readings, k, tolerance, max_steps, days) {
       if fit is :settled(_, _) {
-        any j in 0..readings.size {
-          is_lone_culprit(readings, j, tolerance, max_steps, days)
-            and identical(fit, model.fit_one(all_but(readings, j), max_steps))
-        }
+        is_culprits_fit(fit, readings, tolerance, max_steps, days)
       } else {
         model.fit_one(all_but(readings, k), max_steps) is :inconclusive(_)
           and is_demoted(fit, model.fit_one(readings, max_steps))

@@ -4,7 +4,9 @@ import random
 import seedlings { Curve, Fit, Measurement, RobustFit }
 import ../bench/exact { fingerprint }
 import ../demo/made_up
+import ../fitting/outliers
 import ../fitting/plain
+import ../fitting/trusted { TrustedDays }
 
 fn is_usable(m: Measurement) -> Bool { m.day.is_finite() and m.height.is_finite() }
 
@@ -55,6 +57,15 @@ fn expect_allowed(
       expect blamed.size == 1 and settled.has(fingerprint(one.fit))
     } else if not culprits.is_empty() {
       expect blamed.is_empty()
+    }
+
+    // The search has the last word if there's no lone culprit, or if it blames just one reading.
+    if outliers.fit_without(usable, tolerance, max_steps, TrustedDays(trusted_days)) is some(fit) {
+      :settled(searched, _) = fit else panic("it should settle")
+      if culprits.is_empty()
+          or usable.count(m => not is_within(m, searched.curve, tolerance)) == 1 {
+        expect fingerprint(one.fit) == fingerprint(fit)
+      }
     }
 
     if blamed.is_empty() {
@@ -251,11 +262,16 @@ test "seedlings whose camera failed for the last eight days settle, with bars th
 }
 
 test "as many seedlings settle with their harvest trusted, and those that had lost it are mended" {
+  set_time_limit(120s)
+  slips = each(1, 2)
   var rng = random.new(3)
   truths = List.filled_by(1000, _ => made_up.curve(edit rng))
   batch = truths.map(truth => {
     var readings = made_up.measure_to_harvest(edit rng, truth, 2.0)
-    made_up.slip_decimal_point(edit rng, edit readings[..made_up.camera_days])
+    for _ in 0..slips {
+      made_up.slip_decimal_point(edit rng, edit readings[..made_up.camera_days])
+    }
+
     readings
   })
 
@@ -273,7 +289,7 @@ test "as many seedlings settle with their harvest trusted, and those that had lo
     mended += Int(found.curve.final_height.is_near(truth.final_height, 6.0))  // Thrice the noise.
   }
 
-  expect blamed >= 40 and 100 * mended >= 95 * blamed
+  expect if slips == 1 { blamed == 0 } else { blamed >= 40 and 100 * mended >= 95 * blamed }
 }
 
 test "five times the noise touches no clean seedling" {

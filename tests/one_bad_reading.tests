@@ -29,6 +29,16 @@ test "an early blip from the camera costs no ruler reading" {
   expect robustly(readings, [21.0]) == one
 }
 
+test "a blip costs no ruler reading among 200 usable ones, whatever else is listed" {
+  var camera = List.filled(144, 0.0) + List.filled(37, 1.0) + List.filled(14, 2.0)
+  camera[8] = 20.0
+  holes = List.filled(5, Measurement { day: 1.0, height: F64.nan() })
+  readings = evenly(0.07, camera) + by_ruler([2.0, 34.0, 154.0, 196.0, 200.0]) + holes
+
+  one = robustly(readings)
+  expect one.set_aside == [8, 200, 201, 202, 203, 204] and one.fit is :settled(_, _)
+}
+
 test "a seedling that's still growing keeps its readings and is marked, if a frame reads 0" {
   early = [0.0, 3.3, -2.6, 1.1, 1.7, 0.9, 2.5, 3.8, 6.1, 7.0]
   late = [8.4, 16.2, 20.6, 26.6, 0.0, 35.0, 42.5, 57.9, 67.1, 74.8]
@@ -103,4 +113,12 @@ test "a slipped decimal point is found wherever it's listed on its day" {
 
   one = robustly(readings)
   expect one.set_aside == [position] and final_height(one.fit) == "187.0 ± 1.2"
+}
+
+test "of two lone culprits, the one whose fit is closer goes, whichever is listed first" {
+  readings = evenly(4.0, [0.0, 2.0, 2.0, 4.0, 38.0, 60.0, 132.0, 158.0, 159.0, 162.0])
+  expect robustly(readings).set_aside == [4] and robustly(readings.reversed()).set_aside == [5]
+
+  // The next reading is a lone culprit too.
+  expect robustly(readings, [16.0]).set_aside == [5]
 }

@@ -51,6 +51,28 @@ proof fn fit_is_of_what_remains(
   }
 }
 
+// The usable readings that are set aside can be counted by their positions, or by the final fit.
+proof fn counting_positions(given: [Measurement], positions: [Int], one: Fit, tolerance: F64) {
+  require rules.are_set_aside(positions, given, one, tolerance)
+  claim positions.count(position => is_number(given[position]))
+    == rules.usable(given).count(m => not rules.keeps(one, m, tolerance))
+
+  if given.size > 0 {
+    last = given.size - 1
+    earlier = if positions.has(last) { positions[..positions.size - 1] } else { positions }
+    prove every k in 0..positions.size {
+      every j in 0..k { positions[j] < positions[k] }
+    }
+
+    counting_positions(given[..last], earlier, one, tolerance)
+    count_same(
+      earlier,
+      position => is_number(given[position]),
+      position => is_number(given[..last][position]),
+    )
+  }
+}
+
 proof fn revise_ignores_other_days(
   given: [Measurement],
   tolerance: F64,
