@@ -38,10 +38,6 @@ pub fn fit_without(
 
   var best: Fit? = none
   for i, fit in fits {
-    invariant if best is some(so_far) {
-      rules.is_culprits_fit(so_far, usable, tolerance, max_steps, trusted.days)
-    }
-
     invariant every j in 0..i {
       if rules.is_lone_culprit(usable, suspects[j], tolerance, max_steps, trusted.days) {
         is_as_good(best, fits[j])

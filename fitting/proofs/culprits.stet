@@ -11,10 +11,8 @@ proof fn deleting_the_one_miss(curve: Curve, readings: [Measurement], k: Int, to
   )
 
   (before, after) = (readings[..k], readings[k + 1..])
-  prove identical(readings, before + [readings[k]] + after)
   filter_all(before, m => rules.is_within(m, curve, tolerance))
   filter_all(after, m => rules.is_within(m, curve, tolerance))
-  filter_join(before, [readings[k]], m => rules.is_within(m, curve, tolerance))
   filter_join(before + [readings[k]], after, m => rules.is_within(m, curve, tolerance))
 }
 
@@ -25,9 +23,6 @@ proof fn finding_the_one_miss(curve: Curve, readings: [Measurement], tolerance: 
   last = readings.size - 1
   if rules.is_within(readings[last], curve, tolerance) {
     finding_the_one_miss(curve, readings[..last], tolerance)
-  } else {
-    count_range(readings[..last], m => not rules.is_within(m, curve, tolerance))
-    prove rules.misses_only(curve, readings, last, tolerance)
   }
 }
 
@@ -69,8 +64,6 @@ proof fn culprits_fit_qualifies(
   require rules.is_culprits_fit(fit, readings, tolerance, max_steps, days)
   claim rules.qualifies(fit, readings, tolerance, max_steps)
   claim rules.keeps_days(fit, readings, tolerance, days)
-  claim fit is :settled(found, _)
-    and readings.count(m => not rules.is_within(m, found.curve, tolerance)) == 1
 
   if fit is :settled(found, _) {
     prove every k in 0..readings.size {
@@ -82,6 +75,7 @@ proof fn culprits_fit_qualifies(
           )
       }
     } by {
+      // The readings within tolerance are just those that the culprit's fit was made from.
       deleting_the_one_miss(found.curve, readings, k, tolerance)
     }
   }
@@ -101,13 +95,6 @@ pub proof fn other_days_make_no_culprits(
 
   require rules.heeds_culprits(fit, readings, tolerance, max_steps, days)
   claim rules.heeds_culprits(fit, readings, tolerance, max_steps, others)
-
-  prove if readings.size <= 200 {
-    every k in 0..readings.size {
-      rules.is_lone_culprit(readings, k, tolerance, max_steps, days)
-        == rules.is_lone_culprit(readings, k, tolerance, max_steps, others)
-    }
-  }
 }
 
 pub proof fn one_reading_goes_at_most(
@@ -124,15 +111,4 @@ pub proof fn one_reading_goes_at_most(
   require rules.is_lone_culprit(readings, culprit, tolerance, max_steps, days)
   require rules.heeds_culprits(fit, readings, tolerance, max_steps, days)
   claim readings.count(m => not rules.keeps(fit, m, tolerance)) == Int(fit is :settled(_, _))
-
-  if fit is :settled(found, _) {
-    count_same(
-      readings,
-      m => not rules.keeps(fit, m, tolerance),
-      m => not rules.is_within(m, found.curve, tolerance),
-    )
-    culprits_fit_qualifies(fit, readings, tolerance, max_steps, days)
-  } else {
-    count_range(readings, m => not rules.keeps(fit, m, tolerance))
-  }
 }

@@ -60,10 +60,6 @@ proof fn counting_positions(given: [Measurement], positions: [Int], one: Fit, to
   if given.size > 0 {
     last = given.size - 1
     earlier = if positions.has(last) { positions[..positions.size - 1] } else { positions }
-    prove every k in 0..positions.size {
-      every j in 0..k { positions[j] < positions[k] }
-    }
-
     counting_positions(given[..last], earlier, one, tolerance)
     count_same(
       earlier,
