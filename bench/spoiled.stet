@@ -1,6 +1,6 @@
 // Times `fit_robustly` against `fit` on whole seasons, clean and spoiled, and on one very long
 // seedling, with and without trusted days. It fails if too few are rescued, if a trusted reading is
-// set aside, or if a result isn't the fit of what was kept.
+// set aside, if a lone culprit costs others, or if a result isn't the fit of what was kept.
 
 import random
 import seedlings { Curve, Measurement, RobustFit }
@@ -108,6 +108,40 @@ fn blames_trusted(one: RobustFit, readings: [Measurement], trusted_days: [F64]) 
   one.set_aside.any(position => trusted_days.has(readings[position].day))
 }
 
+// These seedlings are the longest that the rule on lone culprits covers. A camera reads each 195
+// times in its first week, with one blip, and then a ruler takes over.
+fn blames_one_blip() -> Bool {
+  var rng = random.new(2027)
+  days = List.filled_by(195, i => F64(i) / 28.0) + [14.0, 21.0, 28.0, 35.0, 42.0]
+  blip = 48
+  season = List.filled_by(2000, _ => {
+    truth = made_up.curve(edit rng)
+    var readings = days.map(day => {
+      Measurement { day, height: truth.height_at(day) + 2.0 * rng.normal() }
+    })
+
+    readings[blip].height += 20.0
+    readings
+  })
+
+  results = timed("200 readings with a blip", season)
+  mended = seedlings.fit(season.map(readings => readings[..blip] + readings[blip + 1..]))
+  var culprits = 0
+  for i, readings in season {
+    :settled(found, _) = mended[i] else continue
+    outside = readings.filter(m => (m.height - found.curve.height_at(m.day)).abs() > tolerance)
+    if outside != [readings[blip]] { continue }
+
+    culprits += 1
+    if results[i].set_aside != [blip] {
+      Log.line("seedling {i} lost {results[i].set_aside}, where the blip is a lone culprit")
+      return false
+    }
+  }
+
+  10 * culprits >= 9 * season.size and are_consistent(results, season)
+}
+
 fn rescues_long_seedling() -> Bool {
   var rng = random.new(1)
   truth = made_up.curve(edit rng)
@@ -147,6 +181,7 @@ fn main() -> u8 {
       made_up.measure_to_harvest,
     )
     and keeps_trusted("forty days", [10.0, 20.0, 30.0], made_up.measure)
+    and blames_one_blip()
     and rescues_long_seedling()
 
   if is_good { 0 } else { 1 }
