@@ -113,26 +113,38 @@ its height differs from `curve.height_at(day)` by no more than that.
    (below) count among the usable ones, but never go.
 4. If it finds none, the result is the fit of all the usable readings. But settled or inconclusive
    becomes **erratic**, which has no error bars. Check the tolerance, and then the readings.
+5. With 8 to 200 usable readings, a **lone culprit** comes before any larger set. That's a usable
+   reading whose day isn't trusted, and without which the fit is settled or inconclusive, and has it
+   out of tolerance and all the others within. If any lone culprit gives a settled fit, exactly one
+   such reading is set aside, and that fit is the result. If they all give inconclusive fits, no usable
+   reading is set aside, and the seedling is marked as in rule 4. Longer seedlings don't get this rule.
 
 **Choose a tolerance of about five times the noise,** in the heights' units. For the noise, take
 `sqrt(squared_error / (readings - 3))` from a few clean seedlings. The demo's is 2 mm, and 10 mm
 touched none of 4,000 clean seedlings. A tight tolerance throws good readings away, and makes the bars
-too narrow: at twice the noise, they held the truth only 56% of the time. A wide one lets bad readings
+too narrow: at twice the noise, they held the truth only 58% of the time. A wide one lets bad readings
 stay. With `F64.infinity()`, only NaNs and infinities are set aside.
 
 At 10 mm, over 99.9% of the demo's healthy seedlings settle though one height is ten times too large,
 or one frame in twenty reads 0. Their bars hold the truth about two times in three. The limits are:
-- **With few readings the wrong one can be blamed.** With one bad reading in ten, a good one was set
-  aside for about one seedling in 100. With one in twenty that were evenly spaced, that happened to
-  none of 10,000.
-- **A lone late reading can be blamed, even among twenty or more,** since no other reading backs it up.
-  With twenty daily readings, one of which slipped, a harvest on day 45 was set aside for about one
-  seedling in 17. Those still settle, but their final heights miss by a median of 13%. So trust that day.
+- **Where several readings are bad, good ones can still be blamed.** Trusting a good reading, or the
+  order of one day's readings, can then still change the result. With two slips in ten readings, a good
+  one was set aside for one or two seedlings in 100. A good reading can even be the lone culprit, if
+  the curve bends to meet the bad ones. And a seedling with two bad readings loses its bars if deleting
+  just one gives an inconclusive fit that has all the rest within tolerance.
+- **With one bad reading that's rare,** but a good neighbor can be a lone culprit too, or the bad one
+  may not be. With one slip in ten or twenty evenly spaced readings, a good one was set aside for at most
+  6 seedlings in 10,000. With eight weekly readings, it was 37. Past 200 readings, even one blip can
+  cost good ones.
+- **A lone late reading can be blamed if several others are bad,** since no other reading backs it up.
+  With twenty daily readings, two of which slipped, a harvest on day 45 was set aside for about one
+  seedling in 20. Those still settle, but their final heights miss by a median of 15%. So trust that day.
+  With one slip, it happened to one in 10,000.
 - **A steady offset, such as a pot's rim, isn't caught.** With 10 mm added to every height, nearly all
   seedlings still settle, about 14 mm too tall, and half have a reading blamed for it.
-- It doesn't try every set, and takes the first that qualifies. Long runs of bad readings are the
-  hardest. With eight zeros in a row among forty readings, about one seedling in eight gets no bars,
-  and about as many have a good reading blamed.
+- It doesn't try every set of two or more, and takes the first that qualifies. Long runs of bad
+  readings are the hardest. With eight zeros in a row among forty readings, about one seedling in eight
+  gets no bars, and about as many have a good reading blamed.
 
 ## Trusting a harvest
 If you're sure of some readings, such as those that you took by hand, give their days as
@@ -162,7 +174,8 @@ set aside [8]
 final height 164.3 ± 1.9
 ```
 
-Without `trusted_days`, the harvest is set aside too, and the final height is 86.6 ± 11.7.
+This sunflower gets the same result without `trusted_days`, since its 0 is a lone culprit. Trust also
+keeps a harvest where several readings are bad, or there are over 200.
 - One list serves the whole batch. It may be in any order, and may repeat a day. A reading's day has to
   equal an entry exactly, and an entry that matches nothing, or is a NaN or an infinity, is ignored.
 - Every usable reading on a trusted day stays in the fit, with the same weight as any other. Bad
@@ -189,21 +202,26 @@ benchmarks, one in five has also missed a few measurements, and one in ten has t
 The results take 72 bytes for each seedling. A batch of over 512 seedlings is shared among the cores.
 
 bench/spoiled.stet times `fit_robustly`, on healthy seedlings with bad readings. A rescue takes
-several more fits, of that seedling alone. These are from a busier machine, with four cores.
+several more fits, of that seedling alone. Unless those blame exactly one reading, rule 5 takes another
+fit for each untrusted reading. These are from a busier machine, with four cores.
 
 | 50,000 seedlings | `fit` | `fit_robustly` |
 |-|-:|-:|
-| Clean | 6.7 ms | 9.7 ms |
-| One frame in twenty reads 0 | 10 ms | 150 ms |
-| One height is ten times too large | 50 ms | 200 ms |
-| The last height is | 110 ms | 280 ms |
+| Clean | 5.1 ms | 8.0 ms |
+| One frame in twenty reads 0 | 9 ms | 320 ms |
+| One height is ten times too large | 45 ms | 180 ms |
+| The last height is | 95 ms | 240 ms |
 
 One seedling of 100,000 readings, with one in twenty bad, takes about 0.1 s. A search that finds
-nothing takes longest: about 1.5 s for a whole season with far too tight a tolerance, and up to 5 s
-for 100,000 readings.
+nothing is slower: about 1.6 s for a whole season with far too tight a tolerance, and 5 to 12 s for
+100,000 readings.
+
+Rule 5 costs most where seedlings have several bad readings each, and its cost grows with the square of
+their length. With two slips apiece, allow 50 µs for each seedling of 40 readings, and 0.4 to 2 ms for
+each of 200. That's 10 to 70 times as long as the search alone. Raising `max_steps` slows those fits too.
 
 A few trusted days add no time if their readings are good. With three of forty days trusted, and a
-slipped decimal point that may fall on those too, a season takes about 1.4 times as long.
+slipped decimal point that may fall on those too, a season takes about twice as long.
 
 ## What's proved
 These hold of `fit` itself, for any batch and any `max_steps`. The claims are in seedlings.stet and
@@ -241,15 +259,18 @@ seedlings.stet and proved.stet, and use the terms in fitting/rules.stet.
 - A usable reading on a trusted day is never set aside.
 - A seedling with no usable reading on a trusted day gets the same fit and positions, bit for bit, as
   when no day is trusted.
-- Every result follows the four numbered rules under "Setting aside bad readings". The search checks
+- A seedling with 8 to 200 usable readings, whose fit of them all leaves some out of tolerance, loses
+  at most one of them if it has a lone culprit. If a lone culprit gives a settled fit, it loses exactly
+  one, and gets error bars.
+- Every result follows the five numbered rules under "Setting aside bad readings". The search checks
   each set of readings against rule 3 before it takes it.
 
 **Where the proofs stop.**
 - They don't say that a search ever accepts a curve or settles, that a settled curve is the best one,
   or how often its error bars hold the truth.
-- They don't say that `fit_robustly` finds the bad readings, or blames only those. That's only tested,
-  and it sometimes fails. Good readings can be set aside if the rest settle on a wrong curve, such as
-  the latest readings of a seedling that's still growing. REVIEWS.md has examples.
+- They don't say that a bad reading is a lone culprit, or which of several culprits goes. Where there's
+  none, they don't say that `fit_robustly` finds the bad readings, or blames only those. That's only
+  tested, and it sometimes fails. Good readings can be set aside if the rest settle on a wrong curve.
 - They use the package's own curve, equations, stopping rule, test for an undetermined fit and formula
   for error bars. A mistake that was made in both those and the plain version would pass.
 - "Within tolerance" is measured by `curve.height_at`. That this gives the fitted curve's height is
@@ -273,8 +294,10 @@ seedlings.stet and proved.stet, and use the terms in fitting/rules.stet.
   frames, with bars that hold the truth about two times in three. test/spoiled_season.sh checks that
   on seasons of 50,000, and rescues a seedling of 100,000 readings. It prints its times, but doesn't
   check them.
-- With their harvest trusted, at least as many seedlings with a slipped decimal point settle, and nearly
-  all of those that had lost their harvest get a final height within 6 mm of the truth.
+- With their harvest trusted, at least as many seedlings with one or two slipped decimal points settle,
+  and nearly all of those that had lost their harvest get a final height within 6 mm of the truth.
+- Rule 5 changes nothing for a seedling with no lone culprit, or one whose search blames just one
+  reading.
 - The built program's vector instructions give the plain version's results. test/full_season.sh
   compares over 250,000 fits, both with AVX-512 (where the processor has it) and without. They include
   every size up to 300 measurements, and seedlings of up to 70,002 among short ones.
@@ -296,6 +319,7 @@ seedlings.stet and proved.stet, and use the terms in fitting/rules.stet.
 | search.stet | Damping, accepting a step, stopping and marking the result |
 | robust.stet | Decides which of a seedling's readings `fit_robustly` sets aside |
 | outliers.stet | Searches for a few readings without which the rest settle |
+| culprits.stet | Deletes each reading in turn, to find a lone culprit |
 | trusted.stet | Says whether a day is trusted |
 | rules.stet | The rules for setting readings aside, for claims only |
 | plain.stet | The same arithmetic, written separately for one seedling at a time |

@@ -1,4 +1,6 @@
 # Reviews
+The five bugs below are fixed, and their inputs are in tests/one_bad_reading.tests. The figures are
+from before that.
 
 ## 2027-01-06, at 00febc9
 I called the built library on seedlings made from the demo's known curves, mostly 10,000 at a time.
