@@ -132,10 +132,10 @@ or one frame in twenty reads 0. Their bars hold the truth about two times in thr
   one was set aside for one or two seedlings in 100. A good reading can even be the lone culprit, if
   the curve bends to meet the bad ones. And a seedling with two bad readings loses its bars if deleting
   just one gives an inconclusive fit that has all the rest within tolerance.
-- **With one bad reading that's rare,** but a good neighbor can be a lone culprit too, or the bad one
-  may not be. With one slip in ten or twenty evenly spaced readings, a good one was set aside for at most
-  6 seedlings in 10,000. With eight weekly readings, it was 37. Past 200 readings, even one blip can
-  cost good ones.
+- **Even one bad reading can, rarely, get a good one blamed.** A good neighbor can be a lone culprit
+  too, or the bad one may not be. With one slip in ten or twenty evenly spaced readings, a good one was
+  set aside for at most 6 seedlings in 10,000. With eight weekly readings, it was 37. Past 200 readings,
+  one blip can still cost several good ones.
 - **A lone late reading can be blamed if several others are bad,** since no other reading backs it up.
   With twenty daily readings, two of which slipped, a harvest on day 45 was set aside for about one
   seedling in 20. Those still settle, but their final heights miss by a median of 15%. So trust that day.
