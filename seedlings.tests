@@ -110,6 +110,14 @@ test "error bars need four measurements on three days" {
   expect fit_alone(measured([1.0, 9.0, 1.0, 5.0], [1.4, 9.0, 1.5, 5.0])) is :settled(_, _)
 }
 
+test "a repeated row counts as a new measurement" {
+  three = measured([7.0, 14.0, 21.0], [5.0, 40.0, 90.0])
+  expect fit_alone(three) == :too_little_data
+  expect fit_alone(three + [three[2]]) is :settled(found, errors)
+    and found.curve.final_height.to_fixed(2) == "100.87"
+    and errors.final_height < 1e-6
+}
+
 test "a measurement that isn't a number is named" {
   bad = each(F64.nan(), F64.infinity(), -F64.infinity())
   var spoiled = copy pasture

@@ -129,3 +129,35 @@ test "a tolerance has to be above zero, even for an empty batch" {
 }
 
 expect seedlings.fit_robustly([], 10.0) == []
+
+test "a mistyped height in mid-growth is set aside" {
+  one = robustly(misread([(12, 120.0)]))
+  expect one.set_aside == [4] and final_height(one.fit) == "90.4 ± 0.8"
+}
+
+test "a bad first height is set aside, unless day -0 is trusted" {
+  readings = misread([(0, 41.0)])
+  one = robustly(readings)
+  expect one.set_aside == [0] and final_height(one.fit) == "90.5 ± 0.8"
+
+  trusting = seedlings.fit_robustly([readings], 10.0, trusted_days: [-0.0])[0]
+  expect trusting.set_aside == []
+  expect trusting.fit is :erratic(found) and found.curve.final_height.to_fixed(1) == "101.1"
+}
+
+test "with no steps allowed, nothing is set aside" {
+  one = seedlings.fit_robustly([misread([(15, 0.0)])], 10.0, 0)[0]
+  expect one.set_aside == []
+  expect one.fit is :unsettled(found)
+    and found.steps == 0
+    and found.curve.final_height.to_fixed(1) == "89.3"
+}
+
+test "a bad tolerance is named in its failure" {
+  _ = seedlings.fit_robustly([bean], -1.5) catch e {
+    expect "{e}" == "the tolerance has to be above zero, but it's -1.5"
+    return
+  }
+
+  panic("it should fail")
+}

@@ -100,3 +100,15 @@ test "a slipped decimal point on a trusted day stays, and there are no error bar
     expect one.fit is not :settled(_, _)
   }
 }
+
+test "two bad readings can cost a good harvest, unless it's trusted" {
+  camera = [3.2, 5.0, 5.1, 9.4, 16.1, 18.2, 22.6, 34.1, 42.9, 604.0, 73.4, 0.0, 108.0, 124.0]
+  readings = List.filled_by(camera.size, i => Measurement { day: F64(2 * i), height: camera[i] })
+    + [Measurement { day: 45.0, height: 171.9 }]
+
+  usual = trusting([], readings)
+  expect usual.set_aside == [9, 11, 14] and final_height(usual.fit) == "199.5 ± 14.1"
+
+  one = trusting([45.0], readings)
+  expect one.set_aside == [9, 11] and final_height(one.fit) == "174.4 ± 1.9"
+}

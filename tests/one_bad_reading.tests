@@ -47,6 +47,10 @@ test "a seedling that's still growing keeps its readings and is marked, if a fra
   whole = fit(readings).attempt() else panic("it should have a curve")
   expect robustly(readings) == RobustFit { fit: :erratic(whole), set_aside: [] }
   expect whole.curve.final_height.to_fixed(1) == "196.7"
+
+  // A NaN still goes, and changes nothing else.
+  with_nan = [Measurement { day: 5.0, height: F64.nan() }] + readings
+  expect robustly(with_nan) == RobustFit { fit: :erratic(whole), set_aside: [0] }
 }
 
 test "a seedling that's still growing keeps its readings and its mark, if its last height slips" {
@@ -121,4 +125,10 @@ test "of two lone culprits, the one whose fit is closer goes, whichever is liste
 
   // The next reading is a lone culprit too.
   expect robustly(readings, [16.0]).set_aside == [5]
+}
+
+test "a dropped frame just after the growth is set aside, though the readings are weekly" {
+  heights = [1.0, 2.9, 1.4, 25.8, 79.3, 0.0, 104.1, 105.1, 103.7, 101.6, 103.6, 104.4]
+  one = robustly(evenly(7.0, heights))
+  expect one.set_aside == [5] and final_height(one.fit) == "103.8 ± 0.6"
 }
