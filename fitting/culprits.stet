@@ -5,8 +5,8 @@
 // a good reading can lie further from a spoiled curve than the bad one. So each is deleted in turn.
 
 import ../seedlings { Fit, Measurement }
+import ./blame { Band }
 import ./model
-import ./outliers { Band }
 import ./rules
 import ./schedule
 import ./trusted { TrustedDays }

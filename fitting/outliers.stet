@@ -6,12 +6,10 @@
 // stay the same. Trusted readings are in each of those fits, however far off they are.
 
 import ../seedlings { Curve, Fit, Measurement }
+import ./blame { Band, distance, fewest_readings }
 import ./rules
 import ./schedule { fit_alone }
 import ./trusted { TrustedDays }
-
-// With fewer readings than this, none is blamed.
-pub const fewest_readings = 8
 
 // Most searches take one round, but thousands of readings and a tight tolerance can take a dozen.
 // One that still leaves out too many readings after the first few hardly ever recovers.
@@ -21,30 +19,8 @@ const most_wide_rounds = 3
 // This many medians are plenty to start from, however long a seedling is.
 const most_medians = 40
 
-// The heights that differ from a curve's by no more than a tolerance.
-pub data Band { curve: Curve, tolerance: F64 }
-
-pub inline fn Band.has(self, m: Measurement) -> Bool {
-  claim result == rules.is_within(m, @curve, @tolerance)
-
-  distance(m, @curve) <= @tolerance
-}
-
-// This counts, where it could stop early, so that its loop is vectorized.
-pub simd fn Band.count_outside(self, readings: [Measurement]) -> Int {
-  claim result == readings.count(m => not rules.is_within(m, @curve, @tolerance))
-
-  var count = 0
-  for m in readings { count += Int(not @has(m)) }
-  count
-}
-
-fn Band.misses_trusted(self, readings: [Measurement], trusted: TrustedDays) -> Bool {
-  trusted.has_any(readings) and readings.any(m => trusted.has(m.day) and not @has(m))
-}
-
-inline fn distance(m: Measurement, curve: Curve) -> F64 {
-  (m.height - curve.height_at(m.day)).abs()
+fn misses_trusted(band: Band, readings: [Measurement], trusted: TrustedDays) -> Bool {
+  trusted.has_any(readings) and readings.any(m => trusted.has(m.day) and not band.has(m))
 }
 
 fn most_to_blame(usable: [Measurement]) -> Size { usable.size / 5 }
@@ -72,11 +48,11 @@ pub fn fit_without(
     // If only trust stood in this start's way, a trusted reading is probably bad. The other starts
     // would hardly ever do better, and each fit that holds a wild height is slow.
     first = Band { curve: found.curve, tolerance }
-    if first.misses_trusted(usable, trusted)
+    if misses_trusted(first, usable, trusted)
         and first.count_outside(usable) <= most_to_blame(usable) {
       fit = refine(usable, found.curve, tolerance, max_steps, TrustedDays([])) else continue
       last = Band { curve: (try fit.attempt()).curve, tolerance }
-      return if last.misses_trusted(usable, trusted) { none } else { fit }
+      return if misses_trusted(last, usable, trusted) { none } else { fit }
     }
   }
 
@@ -113,7 +89,7 @@ fn refine(
     within = Band { curve: found.curve, tolerance }
     is_wide = within.count_outside(usable) > most_to_blame(usable)
     if usable.all(m => next.has(m) == kept.has(m) or trusted.has(m.day)) {
-      if within.misses_trusted(usable, trusted) { return none }
+      if misses_trusted(within, usable, trusted) { return none }
       return if fit is :settled(_, _) and not is_wide { fit } else { none }
     }
 

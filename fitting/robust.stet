@@ -1,9 +1,10 @@
 // Decides which of one seedling's readings are set aside.
 
 import ../seedlings { Curve, Fit, Measurement, RobustFit }
+import ./blame { Band }
 import ./culprits
 import ./model
-import ./outliers { Band }
+import ./outliers
 import ./rules
 import ./schedule { fit_alone }
 import ./start { is_finite }
@@ -60,7 +61,7 @@ fn rescue(usable: [Measurement], tolerance: F64, max_steps: Size, trusted: Trust
   }
 
   searched = outliers.fit_without(usable, tolerance, max_steps, trusted)
-  if not (outliers.fewest_readings <= usable.size <= culprits.most_readings) { return searched }
+  if not (blame.fewest_readings <= usable.size <= culprits.most_readings) { return searched }
 
   // If the search blames just one reading, that's a lone culprit, and no other need be tried.
   if searched is some(fit)
