@@ -2,8 +2,8 @@
 //
 // The fit of all the readings is no guide to them, since one wild height drags the curve towards
 // itself and away from the good ones. So a search starts from a curve that they're unlikely to have
-// moved. It fits the readings near that curve, then those near the new one, and so on until they
-// stay the same. Trusted readings are in each of those fits, however far off they are.
+// moved, and refines it until it's the fit of just the readings near it. Such a fit "qualifies" if
+// it's settled, and leaves few enough readings out of tolerance.
 
 import ../seedlings { Curve, Fit, Measurement }
 import ./blame { Band, distance, fewest_readings }
@@ -18,12 +18,6 @@ const most_wide_rounds = 3
 
 // This many medians are plenty to start from, however long a seedling is.
 const most_medians = 40
-
-fn misses_trusted(band: Band, readings: [Measurement], trusted: TrustedDays) -> Bool {
-  trusted.has_any(readings) and readings.any(m => trusted.has(m.day) and not band.has(m))
-}
-
-fn most_to_blame(usable: [Measurement]) -> Size { usable.size / 5 }
 
 // A settled fit of just the readings that are within tolerance of it, if one is found that leaves
 // few enough out, and none that's trusted.
@@ -42,21 +36,101 @@ pub fn fit_without(
   if is_falling(sorted, tolerance) { return none }
 
   for start in starts {
-    found = fit_alone(start.readings(sorted), max_steps).attempt() else continue
-    if refine(usable, found.curve, tolerance, max_steps, trusted) is some(fit) { return fit }
+    first = blame.band_around(fit_alone(start.readings(sorted), max_steps), tolerance) else continue
+    if refine(usable, first, max_steps, trusted) is some(fit) { return fit }
 
-    // If only trust stood in this start's way, a trusted reading is probably bad. The other starts
-    // would hardly ever do better, and each fit that holds a wild height is slow.
-    first = Band { curve: found.curve, tolerance }
-    if misses_trusted(first, usable, trusted)
-        and first.count_outside(usable) <= most_to_blame(usable) {
-      fit = refine(usable, found.curve, tolerance, max_steps, TrustedDays([])) else continue
-      last = Band { curve: (try fit.attempt()).curve, tolerance }
-      return if misses_trusted(last, usable, trusted) { none } else { fit }
+    // A fit that's found without trust ends the search either way. If its curve has come to meet
+    // every trusted reading, it's as valid as any other. If not, one of those is probably bad. The
+    // other starts would hardly ever do better, and each fit that holds a wild height is slow.
+    if retry_without_trust(usable, first, max_steps, trusted) is some(fit) {
+      return if blames_trusted(fit, usable, tolerance, trusted) { none } else { fit }
     }
   }
 
   none
+}
+
+// Fits the readings near a starting curve, then those near the new curve, and so on until they stay
+// the same. Trusted readings are in every fit, however far off they are. It returns the last fit if
+// that qualifies.
+fn refine(usable: [Measurement], first: Band, max_steps: Size, trusted: TrustedDays) -> Fit? {
+  require usable.size >= fewest_readings
+  claim if result is some(fit) { rules.qualifies(fit, usable, first.tolerance, max_steps) }
+  claim if result is some(fit) { rules.keeps_days(fit, usable, first.tolerance, trusted.days) }
+
+  var near = nearby(first, usable)
+  for round in 1..=most_rounds {
+    fit = fit_alone(usable.filter(m => near.has(m) or trusted.has(m.day)), max_steps)
+    band = try blame.band_around(fit, first.tolerance)
+    next = nearby(band, usable)
+    if usable.all(m => next.has(m) == near.has(m) or trusted.has(m.day)) {
+      // A wider reach, or trust, may have put a reading in the fit that's out of tolerance.
+      is_all_within = not next.is_widened and not misses_trusted(band, usable, trusted)
+      return if fit is :settled(_, _) and is_all_within { fit } else { none }
+    }
+
+    if next.is_widened and round >= most_wide_rounds { return none }
+    near = next
+  }
+
+  none
+}
+
+// A starting curve that suits enough readings, but misses a trusted one, may have failed only
+// because that one was forced into its fits. This refines such a curve again with nothing forced
+// in, so its fit may blame a trusted reading.
+fn retry_without_trust(
+  usable: [Measurement],
+  first: Band,
+  max_steps: Size,
+  trusted: TrustedDays,
+) -> Fit? {
+  require usable.size >= fewest_readings
+  claim if result is some(fit) { rules.qualifies(fit, usable, first.tolerance, max_steps) }
+
+  if not misses_trusted(first, usable, trusted) or misses_too_many(first, usable) { return none }
+  refine(usable, first, max_steps, TrustedDays([]))
+}
+
+// The readings that are near enough to a curve to go into the next fit.
+data Nearby {
+  curve: Curve,
+  reach: F64,
+  is_widened: Bool,  // Whether the reach had to be more than the tolerance.
+}
+
+inline fn Nearby.has(self, m: Measurement) -> Bool {
+  claim result == rules.is_within(m, @curve, @reach)
+
+  distance(m, @curve) <= @reach
+}
+
+// Reaches as far as the tolerance, or if that leaves too many readings out, just far enough not to.
+fn nearby(band: Band, usable: [Measurement]) -> Nearby {
+  require usable.size > 0
+
+  if not misses_too_many(band, usable) {
+    return Nearby { curve: band.curve, reach: band.tolerance, is_widened: false }
+  }
+
+  var distances = usable.map(m => distance(m, band.curve))
+  distances.sort()
+  reach = distances[usable.size - 1 - most_to_blame(usable)]
+  Nearby { curve: band.curve, reach, is_widened: true }
+}
+
+fn most_to_blame(usable: [Measurement]) -> Size { usable.size / 5 }
+
+fn misses_too_many(band: Band, usable: [Measurement]) -> Bool {
+  band.count_outside(usable) > most_to_blame(usable)
+}
+
+fn misses_trusted(band: Band, usable: [Measurement], trusted: TrustedDays) -> Bool {
+  not trusted.days.is_empty() and usable.any(m => trusted.has(m.day) and not band.has(m))
+}
+
+fn blames_trusted(fit: Fit, usable: [Measurement], tolerance: F64, trusted: TrustedDays) -> Bool {
+  blame.band_around(fit, tolerance) is some(band) and misses_trusted(band, usable, trusted)
 }
 
 // Whether the heights fall too far for any growing curve, whichever readings are blamed. This only
@@ -67,49 +141,6 @@ fn is_falling(sorted: [Measurement], tolerance: F64) -> Bool {
   count = 2 * most_to_blame(sorted) + 1
   drop = median_height(sorted.first_items(count)) - median_height(sorted.last_items(count))
   drop > 2.0 * tolerance
-}
-
-// Follows one starting curve to a fit that qualifies, or gives up on it.
-fn refine(
-  usable: [Measurement],
-  first: Curve,
-  tolerance: F64,
-  max_steps: Size,
-  trusted: TrustedDays,
-) -> Fit? {
-  require usable.size >= fewest_readings
-  claim if result is some(fit) { rules.qualifies(fit, usable, tolerance, max_steps) }
-  claim if result is some(fit) { rules.keeps_days(fit, usable, tolerance, trusted.days) }
-
-  var kept = band_around(first, usable, tolerance)
-  for round in 1..=most_rounds {
-    fit = fit_alone(usable.filter(m => kept.has(m) or trusted.has(m.day)), max_steps)
-    found = try fit.attempt()
-    next = band_around(found.curve, usable, tolerance)
-    within = Band { curve: found.curve, tolerance }
-    is_wide = within.count_outside(usable) > most_to_blame(usable)
-    if usable.all(m => next.has(m) == kept.has(m) or trusted.has(m.day)) {
-      if misses_trusted(within, usable, trusted) { return none }
-      return if fit is :settled(_, _) and not is_wide { fit } else { none }
-    }
-
-    if is_wide and round >= most_wide_rounds { return none }
-    kept = next
-  }
-
-  none
-}
-
-// The band of the tolerance, or if that leaves too many readings out, the narrowest that doesn't.
-fn band_around(curve: Curve, usable: [Measurement], tolerance: F64) -> Band {
-  require usable.size > 0
-
-  band = Band { curve, tolerance }
-  if band.count_outside(usable) <= most_to_blame(usable) { return band }
-
-  var distances = usable.map(m => distance(m, curve))
-  distances.sort()
-  Band { curve, tolerance: distances[usable.size - 1 - most_to_blame(usable)] }
 }
 
 type Fifth = Int where 0 <= it < 5

@@ -82,8 +82,7 @@ fn rescue(usable: [Measurement], tolerance: F64, max_steps: Size, trusted: Trust
 fn leaves_some_out(fit: Fit, readings: [Measurement], tolerance: F64) -> Bool {
   claim result == not rules.stands(fit, readings, tolerance)
 
-  found = fit.attempt() else return false
-  Band { curve: found.curve, tolerance }.count_outside(readings) > 0
+  blame.band_around(fit, tolerance) is some(band) and band.count_outside(readings) > 0
 }
 
 fn as_erratic(fit: Fit) -> Fit {

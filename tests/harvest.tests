@@ -112,3 +112,23 @@ test "two bad readings can cost a good harvest, unless it's trusted" {
   one = trusting([45.0], readings)
   expect one.set_aside == [9, 11] and final_height(one.fit) == "174.4 ± 1.9"
 }
+
+// Here the search gets nowhere with day 28 forced into its fits, and tries again without trust.
+test "a set that's found without trust is taken if its curve meets the trusted reading" {
+  early = [3.5, 0.3, F64.nan(), 64.1, 149.2, 15.6, 156.0, 152.9, 156.2, 157.7, 154.1, 155.0]
+  late = [157.4, 158.0, 154.8, 156.1, 156.0, 153.7, 155.3, 0.0, 157.4, 154.2, 153.8, 158.0]
+  heights = early[..] + late[..]
+  readings = List.filled_by(heights.size, i => Measurement { day: F64(7 * i), height: heights[i] })
+
+  one = trusting([28.0], readings)
+  expect one.set_aside == [2, 5, 19] and final_height(one.fit) == "155.7 ± 0.4"
+}
+
+// If the search went on to its other starts, it would blame days 12 and 15.
+test "the search gives up if a set that's found without trust holds the trusted reading" {
+  heights = [2.0, 8.0, 12.0, 51.0, 51.0, 74.0, 114.0, 104.0, 110.0, 108.0, 109.0, 115.0]
+  readings = List.filled_by(heights.size, i => Measurement { day: F64(3 * i), height: heights[i] })
+
+  one = trusting([9.0], readings)
+  expect one.set_aside == [] and one.fit is :erratic(_)
+}
