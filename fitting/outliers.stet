@@ -19,9 +19,9 @@ const most_wide_rounds = 3
 // This many medians are plenty to start from, however long a seedling is.
 const most_medians = 40
 
-// A settled fit of just the readings that are within tolerance of it, if one is found that leaves
-// few enough out, and none that's trusted.
-pub fn fit_without(
+// Looks for a set of readings to blame, with none that's trusted. It returns the settled fit of the
+// rest, which are just those within tolerance of it, or none if it finds no such set.
+pub fn find_set(
   usable: [Measurement],
   tolerance: F64,
   max_steps: Size,

@@ -36,7 +36,7 @@ pub fn revise(
   fit = if leaves_some_out(first, usable, tolerance) {
     // Days that match none of its readings never reach the search, so they can't sway it.
     own = if trusted.has_any(usable) { trusted } else { TrustedDays([]) }
-    rescue(usable, tolerance, max_steps, own) else as_erratic(first)
+    rescue(usable, first, tolerance, max_steps, own)
   } else {
     first
   }
@@ -44,45 +44,52 @@ pub fn revise(
   RobustFit { fit, set_aside: set_aside(given, fit, tolerance) }
 }
 
-// A settled fit without a few of the readings, or none if they all have to stay.
-fn rescue(usable: [Measurement], tolerance: F64, max_steps: Size, trusted: TrustedDays) -> Fit? {
-  proved require model.are_numbers(usable)
-  claim if result is some(fit) { rules.qualifies(fit, usable, tolerance, max_steps) }
-  claim if result is some(fit) { rules.keeps_days(fit, usable, tolerance, trusted.days) }
-  claim every k in 0..usable.size {
-    if 8 <= usable.size <= 200
-        and rules.is_lone_culprit(usable, k, tolerance, max_steps, trusted.days) {
-      if result is some(fit) {
-        rules.is_culprits_fit(fit, usable, tolerance, max_steps, trusted.days)
-      } else {
-        model.fit_one(rules.all_but(usable, k), max_steps) is :inconclusive(_)
-      }
-    }
-  }
+// The final fit of a seedling whose `first` fit, of all its usable readings, leaves some out of
+// tolerance. It's a settled fit without a few of them, or else they all stay and it's marked.
+fn rescue(
+  usable: [Measurement],
+  first: Fit,
+  tolerance: F64,
+  max_steps: Size,
+  trusted: TrustedDays,
+) -> Fit {
+  proved require model.are_numbers(usable), identical(first, model.fit_one(usable, max_steps))
+  proved require not rules.stands(first, usable, tolerance)
+  claim rules.is_allowed(result, usable, tolerance, max_steps)
+  claim rules.keeps_days(result, usable, tolerance, trusted.days)
+  claim rules.heeds_culprits(result, usable, tolerance, max_steps, trusted.days)
 
-  searched = outliers.fit_without(usable, tolerance, max_steps, trusted)
-  if not (blame.fewest_readings <= usable.size <= culprits.most_readings) { return searched }
+  searched = outliers.find_set(usable, tolerance, max_steps, trusted)
+  if not culprits.is_covered(usable.size) { return searched else as_erratic(first) }
 
   // If the search blames just one reading, that's a lone culprit, and no other need be tried.
-  if searched is some(fit)
-      and fit is :settled(found, _)
-      and Band { curve: found.curve, tolerance }.count_outside(usable) == 1 {
+  if searched is some(fit) and count_outside(fit, usable, tolerance) == 1 {
     proof one_blamed_is_culprit(fit, usable, tolerance, max_steps, trusted.days)
-    return searched
+    return fit
   }
 
-  lone = culprits.fit_without(usable, tolerance, max_steps, trusted) else return searched
-  if lone is not :settled(_, _) { return none }
-
-  proof culprits_fit_qualifies(lone, usable, tolerance, max_steps, trusted.days)
-  lone
+  match culprits.try_each(usable, tolerance, max_steps, trusted) {
+    :rescued(fit) => {
+      proof culprits_fit_qualifies(fit, usable, tolerance, max_steps, trusted.days)
+      fit
+    }
+    // One reading explains the poor fit, so no larger set may be blamed for it.
+    :only_inconclusive => as_erratic(first)
+    :no_culprit => searched else as_erratic(first)
+  }
 }
 
 // Whether a fit has a curve, and some reading isn't within tolerance of it.
 fn leaves_some_out(fit: Fit, readings: [Measurement], tolerance: F64) -> Bool {
   claim result == not rules.stands(fit, readings, tolerance)
 
-  blame.band_around(fit, tolerance) is some(band) and band.count_outside(readings) > 0
+  count_outside(fit, readings, tolerance) > 0
+}
+
+// A fit that has no curve has no readings out of tolerance.
+inline fn count_outside(fit: Fit, readings: [Measurement], tolerance: F64) -> Int {
+  band = blame.band_around(fit, tolerance) else return 0
+  band.count_outside(readings)
 }
 
 fn as_erratic(fit: Fit) -> Fit {

@@ -60,7 +60,7 @@ fn expect_allowed(
     }
 
     // The search has the last word if there's no lone culprit, or if it blames just one reading.
-    if outliers.fit_without(usable, tolerance, max_steps, TrustedDays(trusted_days)) is some(fit) {
+    if outliers.find_set(usable, tolerance, max_steps, TrustedDays(trusted_days)) is some(fit) {
       :settled(searched, _) = fit else panic("it should settle")
       if culprits.is_empty()
           or usable.count(m => not is_within(m, searched.curve, tolerance)) == 1 {

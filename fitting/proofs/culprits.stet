@@ -60,7 +60,7 @@ proof fn culprits_fit_qualifies(
   max_steps: Size,
   days: [F64],
 ) {
-  require 8 <= readings.size <= model.longest_list, fit is :settled(_, _)
+  require rules.may_have_culprit(readings, tolerance, max_steps), fit is :settled(_, _)
   require rules.is_culprits_fit(fit, readings, tolerance, max_steps, days)
   claim rules.qualifies(fit, readings, tolerance, max_steps)
   claim rules.keeps_days(fit, readings, tolerance, days)
