@@ -1,8 +1,5 @@
 import ../seedlings { Curve, Measurement }
-
-fn on_curve(curve: Curve, days: [F64]) -> List<Measurement> {
-  days.map(day => Measurement { day, height: curve.height_at(day) })
-}
+import ../tests/readings { days_apart, on_curve }
 
 fn guess(measurements: [Measurement]) -> Curve {
   var columns = Columns.new()
@@ -12,7 +9,7 @@ fn guess(measurements: [Measurement]) -> Curve {
 
 test "the guess is near the truth, rising or falling, even with a day that's far away" {
   truth = Curve { final_height: 100.0, rate: each(0.3, 0.6, -0.3), midpoint: each(15.0, 22.5) }
-  days = List.filled_by(40, i => F64(i)) + [each(40.0, 365.0)]
+  days = days_apart(1.0, 40) + [each(40.0, 365.0)]
   guessed = guess(on_curve(truth, days))
 
   expect guessed.final_height.is_near(100.0, 2.0)

@@ -1,10 +1,7 @@
 import random
 import ../seedlings { Curve }
 import ../demo/made_up
-
-fn on_curve(curve: Curve, days: [F64]) -> List<Measurement> {
-  days.map(day => Measurement { day, height: curve.height_at(day) })
-}
+import ../tests/readings { days_apart, on_curve }
 
 test "days that tie are in order" {
   flat = Curve { final_height: 1.0, rate: 1.0, midpoint: 2.0 }
@@ -32,7 +29,7 @@ test "a glance never contradicts a full look" (seed: u32) {
 
 test "a glance misses no measurement, and is enough for a healthy seedling" {
   curve = Curve { final_height: 10.0, rate: each(1.0, -1.0), midpoint: 2.0 }
-  healthy = on_curve(curve, List.filled_by(each(5..14), day => F64(day)))
+  healthy = on_curve(curve, days_apart(1.0, each(5..14)))
   expect glance(healthy) == :in_order
 
   for i in 0..healthy.size {

@@ -7,6 +7,8 @@ import ../demo/made_up
 import ../fitting/outliers
 import ../fitting/plain
 import ../fitting/trusted { TrustedDays }
+import ./alone
+import ./readings { on_curve }
 
 fn is_usable(m: Measurement) -> Bool { m.day.is_finite() and m.height.is_finite() }
 
@@ -177,9 +179,10 @@ test "a seedling's result and positions are the same alone as in any company" {
   reversed = seedlings.fit_robustly(batch.reversed(), 10.0).reversed()
 
   for i, given in batch {
-    alone = seedlings.fit_robustly([given], 10.0)[0]
+    expected = alone.fit_robustly(given)
     for one in [together[i], reversed[i]] {
-      expect fingerprint(one.fit) == fingerprint(alone.fit) and one.set_aside == alone.set_aside
+      expect fingerprint(one.fit) == fingerprint(expected.fit)
+        and one.set_aside == expected.set_aside
     }
   }
 }
@@ -187,10 +190,7 @@ test "a seedling's result and positions are the same alone as in any company" {
 // A healthy seedling with no noise, whose readings are spread over the season.
 fn exact_readings(count: Size) -> List<Measurement> {
   truth = Curve { final_height: 100.0, rate: 0.25, midpoint: 18.0 }
-  List.filled_by(count, i => {
-    day = 40.0 * F64(i) / F64(count)
-    Measurement { day, height: truth.height_at(day) }
-  })
+  on_curve(truth, List.filled_by(count, i => 40.0 * F64(i) / F64(count)))
 }
 
 test "one reading in five can be set aside, rounded down, and no more" {
@@ -200,11 +200,11 @@ test "one reading in five can be set aside, rounded down, and no more" {
   rng.shuffle(edit bad)
 
   for i in bad[..count / 5] { readings[i].height = 1e300 }
-  one = seedlings.fit_robustly([readings], 10.0)[0]
+  one = alone.fit_robustly(readings)
   expect one.fit is :settled(_, _) and one.set_aside == bad[..count / 5].sorted()
 
   readings[bad[count / 5]].height = 1e300
-  expect seedlings.fit_robustly([readings], 10.0)[0].set_aside == []
+  expect alone.fit_robustly(readings).set_aside == []
 }
 
 test "a week of bad frames is set aside, wherever it falls and in any order" {
@@ -213,7 +213,7 @@ test "a week of bad frames is set aside, wherever it falls and in any order" {
   for edit m in readings[first..first + 7] { m.height = height }
   rng.shuffle(edit readings)
 
-  one = seedlings.fit_robustly([readings], 10.0)[0]
+  one = alone.fit_robustly(readings)
   expect one.fit is :settled(_, _)
   expect one.set_aside == List.filled_by(40, i => i).filter(i => readings[i].height == height)
 }

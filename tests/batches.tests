@@ -5,6 +5,7 @@ import seedlings { Fit, Measurement }
 import ../bench/exact
 import ../demo/made_up
 import ../fitting/plain
+import ./alone
 
 fn exactly(fits: [Fit]) -> List<Text> { fits.map(exact.fingerprint) }
 
@@ -17,10 +18,10 @@ test "any batch gets the plain version's fits" (seed: u32, count: u8, max_steps:
 test "a seedling's fit is the same alone as in any company" (seed: u32) {
   var rng = random.new(seed)
   batch = List.filled_by(20, _ => made_up.any_seedling(edit rng))
-  alone = batch.map(measurements => seedlings.fit([measurements])[0])
+  expected = batch.map(measurements => alone.fit(measurements))
 
-  expect exactly(seedlings.fit(batch)) == exactly(alone)
-  expect exactly(seedlings.fit(batch.reversed())) == exactly(alone.reversed())
+  expect exactly(seedlings.fit(batch)) == exactly(expected)
+  expect exactly(seedlings.fit(batch.reversed())) == exactly(expected.reversed())
 }
 
 test "a short seedling isn't affected by what a long one left in its lane" {

@@ -1,86 +1,74 @@
 // Checks `fit_robustly` on one bean, with different things wrong with its readings.
 
-import seedlings { BadTolerance, Fit, Measurement, RobustFit }
+import seedlings { BadTolerance, Measurement, RobustFit }
+import ./alone
 import ./figures { final_height, rate }
+import ./readings { bean, evenly, misread_bean }
 
-const heights = [1.4, 5.2, 9.1, 21.8, 37.9, 58.7, 72.6, 83.5, 86.4, 89.3]
-const bean = List.filled_by(10, i => Measurement { day: F64(3 * i), height: heights[i] })
 const nan = F64.nan()
 
-// The bean, with other heights on some days.
-fn misread(changes: [(Int, F64)]) -> List<Measurement> {
-  var readings = copy bean
-  for (day, height) in changes { readings[day / 3].height = height }
-  readings
-}
-
-fn fit(readings: List<Measurement>) -> Fit { seedlings.fit([readings])[0] }
-
-fn robustly(readings: List<Measurement>, tolerance: F64 = 10.0) -> RobustFit {
-  seedlings.fit_robustly([readings], tolerance)[0]
-}
-
 test "a clean bean keeps its readings and its fit" {
-  one = robustly(bean)
-  expect one == RobustFit { fit: fit(bean), set_aside: [] }
+  one = alone.fit_robustly(bean)
+  expect one == RobustFit { fit: alone.fit(bean), set_aside: [] }
   expect final_height(one.fit) == "90.5 ± 0.7" and rate(one.fit) == "0.296 ± 0.008"
 }
 
 test "a tolerance that's below the noise makes it erratic" {
-  :settled(found, _) = fit(bean) else panic("it should settle")
-  expect robustly(bean, 0.1) == RobustFit { fit: :erratic(found), set_aside: [] }
+  :settled(found, _) = alone.fit(bean) else panic("it should settle")
+  expect alone.fit_robustly(bean, 0.1) == RobustFit { fit: :erratic(found), set_aside: [] }
 }
 
 test "a height that's exactly the tolerance away is within it" {
-  :settled(found, _) = fit(bean) else panic("it should settle")
+  :settled(found, _) = alone.fit(bean) else panic("it should settle")
   furthest = bean.map(m => (m.height - found.curve.height_at(m.day)).abs()).max() else never
-  expect robustly(bean, furthest) == RobustFit { fit: fit(bean), set_aside: [] }
-  expect robustly(bean, furthest * (1.0 - 1e-15)).fit != fit(bean)
+  expect alone.fit_robustly(bean, furthest) == RobustFit { fit: alone.fit(bean), set_aside: [] }
+  expect alone.fit_robustly(bean, furthest * (1.0 - 1e-15)).fit != alone.fit(bean)
 }
 
 test "a last height that's far too large is set aside, wherever it comes in the list" {
-  readings = misread([(27, each(893.0, 1e300))])
-  one = robustly(readings)
-  expect one == RobustFit { fit: fit(copy bean[..9]), set_aside: [9] }
+  readings = misread_bean([(27, each(893.0, 1e300))])
+  one = alone.fit_robustly(readings)
+  expect one == RobustFit { fit: alone.fit(copy bean[..9]), set_aside: [9] }
   expect final_height(one.fit) == "90.1 ± 1.1" and rate(one.fit) == "0.297 ± 0.009"
-  expect robustly(readings.reversed()) == RobustFit { fit: one.fit, set_aside: [0] }
+  expect alone.fit_robustly(readings.reversed()) == RobustFit { fit: one.fit, set_aside: [0] }
 }
 
-expect fit(misread([(27, 893.0)])) is :unsettled(found) and found.curve.final_height > 30_000.0
+expect alone.fit(misread_bean([(27, 893.0)])) is :unsettled(found)
+  and found.curve.final_height > 30_000.0
 
 test "a frame that reads 0 is set aside" {
-  one = robustly(misread([(15, 0.0)]))
+  one = alone.fit_robustly(misread_bean([(15, 0.0)]))
   expect one.set_aside == [5] and final_height(one.fit) == "90.7 ± 0.8"
 }
 
 test "a bad reading that's within a wide tolerance stays" {
-  readings = misread([(15, 0.0)])
-  one = robustly(readings, 60.0)
-  expect one == RobustFit { fit: fit(readings), set_aside: [] }
+  readings = misread_bean([(15, 0.0)])
+  one = alone.fit_robustly(readings, 60.0)
+  expect one == RobustFit { fit: alone.fit(readings), set_aside: [] }
   expect one.fit is :inconclusive(found) and found.curve.final_height.to_fixed(1) == "102.1"
 }
 
 test "two bad readings in ten are set aside" {
-  one = robustly(misread([(6, 91.0), (21, 0.0)]))
+  one = alone.fit_robustly(misread_bean([(6, 91.0), (21, 0.0)]))
   expect one.set_aside == [2, 7]
   expect final_height(one.fit) == "90.5 ± 0.7" and rate(one.fit) == "0.288 ± 0.007"
 }
 
 test "three bad readings in ten are too many" {
-  readings = misread([(6, 91.0), (15, 0.0), (21, 0.0)])
-  one = robustly(readings)
-  expect one == RobustFit { fit: fit(readings), set_aside: [] }
+  readings = misread_bean([(6, 91.0), (15, 0.0), (21, 0.0)])
+  one = alone.fit_robustly(readings)
+  expect one == RobustFit { fit: alone.fit(readings), set_aside: [] }
   expect one.fit is :unsettled(_)
 }
 
 test "eight usable readings are enough to blame one" {
-  one = robustly(misread([(0, nan), (3, nan), (21, 63.5)]))
+  one = alone.fit_robustly(misread_bean([(0, nan), (3, nan), (21, 63.5)]))
   expect one.set_aside == [0, 1, 7]
   expect final_height(one.fit) == "90.1 ± 0.8" and rate(one.fit) == "0.296 ± 0.009"
 }
 
 test "seven usable readings are too few to blame one" {
-  one = robustly(misread([(0, nan), (3, nan), (6, nan), (21, 63.5)]))
+  one = alone.fit_robustly(misread_bean([(0, nan), (3, nan), (6, nan), (21, 63.5)]))
   expect one.set_aside == [0, 1, 2]
   expect one.fit is :erratic(found)
     and found.curve.final_height.to_fixed(1) == "88.9"
@@ -88,23 +76,23 @@ test "seven usable readings are too few to blame one" {
 }
 
 test "positions count the readings that aren't numbers" {
-  one = robustly(misread([(3, nan), (12, 379.0)]))
+  one = alone.fit_robustly(misread_bean([(3, nan), (12, 379.0)]))
   expect one.set_aside == [1, 4] and final_height(one.fit) == "90.3 ± 0.8"
 }
 
 test "the limit on steps holds for the fit of the remaining readings" {
-  readings = misread([(15, 0.0)])
-  cut_short = seedlings.fit([readings], 1)[0]
+  readings = misread_bean([(15, 0.0)])
+  cut_short = alone.fit(readings, max_steps: 1)
   expect seedlings.fit_robustly([readings], 10.0, 1)
     == [RobustFit { fit: cut_short, set_aside: [] }]
-  expect seedlings.fit_robustly([readings], 10.0, 1 << 56) == [robustly(readings)]
+  expect seedlings.fit_robustly([readings], 10.0, 1 << 56) == [alone.fit_robustly(readings)]
 }
 
 test "an infinite tolerance sets aside only what isn't a number" {
-  readings = misread([(3, nan), (12, 379.0)])
-  one = robustly(readings, F64.infinity())
+  readings = misread_bean([(3, nan), (12, 379.0)])
+  one = alone.fit_robustly(readings, F64.infinity())
   expect one.set_aside == [1] and one.fit is :undetermined(_)
-  expect fit(readings) == :not_finite(1)
+  expect alone.fit(readings) == :not_finite(1)
 }
 
 test "seedlings that get no curve, or a falling one, keep their marks" {
@@ -112,7 +100,7 @@ test "seedlings that get no curve, or a falling one, keep their marks" {
   short[1].height = nan
   short[2].day = F64.infinity()
   dead = bean.map(m => Measurement { ..m, height: 0.0 })
-  falling = List.filled_by(10, i => Measurement { ..bean[i], height: heights[9 - i] })
+  falling = evenly(3.0, bean.reversed().map(m => m.height))
 
   results = seedlings.fit_robustly([short, [], dead, falling], 10.0)
   expect results.size == 4
@@ -131,22 +119,22 @@ test "a tolerance has to be above zero, even for an empty batch" {
 expect seedlings.fit_robustly([], 10.0) == []
 
 test "a mistyped height in mid-growth is set aside" {
-  one = robustly(misread([(12, 120.0)]))
+  one = alone.fit_robustly(misread_bean([(12, 120.0)]))
   expect one.set_aside == [4] and final_height(one.fit) == "90.4 ± 0.8"
 }
 
 test "a bad first height is set aside, unless day -0 is trusted" {
-  readings = misread([(0, 41.0)])
-  one = robustly(readings)
+  readings = misread_bean([(0, 41.0)])
+  one = alone.fit_robustly(readings)
   expect one.set_aside == [0] and final_height(one.fit) == "90.5 ± 0.8"
 
-  trusting = seedlings.fit_robustly([readings], 10.0, trusted_days: [-0.0])[0]
+  trusting = alone.fit_robustly(readings, trusted_days: [-0.0])
   expect trusting.set_aside == []
   expect trusting.fit is :erratic(found) and found.curve.final_height.to_fixed(1) == "101.1"
 }
 
 test "with no steps allowed, nothing is set aside" {
-  one = seedlings.fit_robustly([misread([(15, 0.0)])], 10.0, 0)[0]
+  one = alone.fit_robustly(misread_bean([(15, 0.0)]), max_steps: 0)
   expect one.set_aside == []
   expect one.fit is :unsettled(found)
     and found.steps == 0

@@ -1,45 +1,40 @@
 // Checks trusted days on a sunflower and a pea, which were measured by hand at harvest.
 
-import seedlings { BadTolerance, Fit, Measurement, RobustFit }
+import seedlings { BadTolerance, Measurement, RobustFit }
+import ./alone
 import ./figures { final_height, midpoint, rate }
+import ./readings { evenly, measured, misread_bean }
 
 const days = [0.0, 3.0, 6.0, 9.0, 12.0, 15.0, 18.0, 21.0, 24.0, 45.0]
-const sunflower = measured([1.3, 1.5, 0.6, 4.1, 12.1, 22.6, 37.2, 56.1, 0.0, 162.6])
-const pea = measured([3.0, 2.7, 5.2, 9.6, 27.9, 468.0, 74.2, 95.8, 112.6, 146.4])
-
-fn measured(heights: [F64; 10]) -> List<Measurement> {
-  List.filled_by(10, i => Measurement { day: days[i], height: heights[i] })
-}
-
-fn trusting(trusted_days: [F64], readings: List<Measurement>) -> RobustFit {
-  seedlings.fit_robustly([readings], 10.0, trusted_days: trusted_days)[0]
-}
+const sunflower = measured(days, [1.3, 1.5, 0.6, 4.1, 12.1, 22.6, 37.2, 56.1, 0.0, 162.6])
+const pea = measured(days, [3.0, 2.7, 5.2, 9.6, 27.9, 468.0, 74.2, 95.8, 112.6, 146.4])
 
 test "one bad reading doesn't cost a harvest, even if that isn't trusted" {
   one = seedlings.fit_robustly([sunflower], 10.0)[0]
   expect one.set_aside == [8] and final_height(one.fit) == "164.3 ± 1.9"
-  expect trusting([], sunflower) == one
-  expect trusting([45.5, F64.nan(), F64.infinity()], sunflower) == one
+  expect alone.fit_robustly(sunflower, trusted_days: []) == one
+  expect alone.fit_robustly(sunflower, trusted_days: [45.5, F64.nan(), F64.infinity()]) == one
 
-  other = seedlings.fit_robustly([pea], 10.0)[0]
+  other = alone.fit_robustly(pea)
   expect other.set_aside == [5] and final_height(other.fit) == "145.1 ± 3.1"
 }
 
 test "two readings are set aside where no one reading is to blame" {
-  one = trusting([], measured([3.4, 5.4, 0.0, 17.6, 32.0, 0.0, 72.6, 0.0, 91.7, 93.9]))
+  one = alone.fit_robustly(measured(days, [3.4, 5.4, 0.0, 17.6, 32.0, 0.0, 72.6, 0.0, 91.7, 93.9]))
   expect one.set_aside == [5, 7] and final_height(one.fit) == "94.4 ± 2.9"
 }
 
 test "a trusted harvest stays, and a frame that reads 0 goes" {
-  one = trusting([45.0], sunflower)
+  one = alone.fit_robustly(sunflower, trusted_days: [45.0])
   expect one.set_aside == [8]
   expect final_height(one.fit) == "164.3 ± 1.9" and midpoint(one.fit) == "23.90 ± 0.35"
-  expect trusting([45.0, 0.0, 100.0, 45.0], sunflower) == one
-  expect trusting([45.0], sunflower.reversed()) == RobustFit { fit: one.fit, set_aside: [1] }
+  expect alone.fit_robustly(sunflower, trusted_days: [45.0, 0.0, 100.0, 45.0]) == one
+  expect alone.fit_robustly(sunflower.reversed(), trusted_days: [45.0])
+    == RobustFit { fit: one.fit, set_aside: [1] }
 }
 
 test "a trusted harvest stays, and a slipped decimal point goes" {
-  one = trusting([45.0], pea)
+  one = alone.fit_robustly(pea, trusted_days: [45.0])
   expect one.set_aside == [5]
   expect final_height(one.fit) == "145.1 ± 3.1" and rate(one.fit) == "0.241 ± 0.013"
 }
@@ -47,26 +42,29 @@ test "a trusted harvest stays, and a slipped decimal point goes" {
 test "trust changes nothing for a clean pea" {
   var readings = copy pea
   readings[5].height = 46.8
-  one = trusting([], readings)
+  one = alone.fit_robustly(readings)
   expect one.set_aside == [] and final_height(one.fit) == "145.0 ± 2.8"
-  expect trusting([45.0], readings) == one and trusting(days, readings) == one
+  expect alone.fit_robustly(readings, trusted_days: [45.0]) == one
+    and alone.fit_robustly(readings, trusted_days: days) == one
 }
 
 test "a NaN is set aside, even on a trusted day" {
   var readings = copy sunflower
   readings[1].height = F64.nan()
-  one = trusting([45.0], readings)
+  one = alone.fit_robustly(readings, trusted_days: [45.0])
   expect one.set_aside == [1, 8] and final_height(one.fit) == "164.3 ± 2.1"
-  expect trusting([3.0, 45.0], readings) == one
+  expect alone.fit_robustly(readings, trusted_days: [3.0, 45.0]) == one
 }
 
 test "a bean with no reading on the trusted day still loses its last one" {
-  heights = [1.4, 5.2, 9.1, 21.8, 37.9, 58.7, 72.6, 83.5, 86.4, 893.0]
-  bean = List.filled_by(10, i => Measurement { day: F64(3 * i), height: heights[i] })
-  alone = seedlings.fit_robustly([bean], 10.0)[0]
-  expect alone.set_aside == [9] and final_height(alone.fit) == "90.1 ± 1.1"
-  expect seedlings.fit_robustly([sunflower, bean, pea], 10.0, trusted_days: [45.0])
-    == [trusting([45.0], sunflower), alone, trusting([45.0], pea)]
+  bean = misread_bean([(27, 893.0)])
+  usual = alone.fit_robustly(bean)
+  expect usual.set_aside == [9] and final_height(usual.fit) == "90.1 ± 1.1"
+  expect seedlings.fit_robustly([sunflower, bean, pea], 10.0, trusted_days: [45.0]) == [
+    alone.fit_robustly(sunflower, trusted_days: [45.0]),
+    usual,
+    alone.fit_robustly(pea, trusted_days: [45.0]),
+  ]
 }
 
 expect seedlings.fit_robustly([sunflower], 0.0, trusted_days: [45.0]) fails BadTolerance { .. }
@@ -75,27 +73,32 @@ expect seedlings.fit_robustly([], 10.0, trusted_days: [45.0]) == []
 test "several readings on a trusted day all stay" {
   readings = sunflower + [Measurement { day: 45.0, height: 160.0 }]
   rest = readings[..8] + readings[9..]
-  expect trusting([45.0], readings) == RobustFit { fit: seedlings.fit([rest])[0], set_aside: [8] }
+  expect alone.fit_robustly(readings, trusted_days: [45.0])
+    == RobustFit { fit: alone.fit(rest), set_aside: [8] }
 }
 
 test "a trusted reading counts towards the eight that are needed to blame one" {
-  expect trusting([45.0], copy pea[2..]).set_aside == [3]
-  expect trusting([45.0], copy pea[3..]).set_aside == []
+  expect alone.fit_robustly(copy pea[2..], trusted_days: [45.0]).set_aside == [3]
+  expect alone.fit_robustly(copy pea[3..], trusted_days: [45.0]).set_aside == []
 }
 
 test "trusted readings that can't both be within tolerance stay, and there are no error bars" {
   var readings = pea + [Measurement { day: 45.0, height: 176.4 }]
   readings[5].height = 46.8
-  expect trusting([], readings).set_aside == [10]
+  expect alone.fit_robustly(readings).set_aside == [10]
 
-  :settled(found, _) = seedlings.fit([readings])[0] else panic("it should settle")
-  expect trusting([45.0], readings) == RobustFit { fit: :erratic(found), set_aside: [] }
+  :settled(found, _) = alone.fit(readings) else panic("it should settle")
+  expect alone.fit_robustly(readings, trusted_days: [45.0])
+    == RobustFit { fit: :erratic(found), set_aside: [] }
 }
 
 test "a slipped decimal point on a trusted day stays, and there are no error bars" {
-  whole = seedlings.fit([pea])[0]
+  whole = alone.fit(pea)
   expect whole is not :settled(_, _)
-  for one in [trusting([15.0], pea), trusting(days, pea)] {
+  for one in [
+    alone.fit_robustly(pea, trusted_days: [15.0]),
+    alone.fit_robustly(pea, trusted_days: days),
+  ] {
     expect one.set_aside == [] and one.fit.attempt() == whole.attempt()
     expect one.fit is not :settled(_, _)
   }
@@ -103,13 +106,12 @@ test "a slipped decimal point on a trusted day stays, and there are no error bar
 
 test "two bad readings can cost a good harvest, unless it's trusted" {
   camera = [3.2, 5.0, 5.1, 9.4, 16.1, 18.2, 22.6, 34.1, 42.9, 604.0, 73.4, 0.0, 108.0, 124.0]
-  readings = List.filled_by(camera.size, i => Measurement { day: F64(2 * i), height: camera[i] })
-    + [Measurement { day: 45.0, height: 171.9 }]
+  readings = evenly(2.0, camera) + [Measurement { day: 45.0, height: 171.9 }]
 
-  usual = trusting([], readings)
+  usual = alone.fit_robustly(readings)
   expect usual.set_aside == [9, 11, 14] and final_height(usual.fit) == "199.5 ± 14.1"
 
-  one = trusting([45.0], readings)
+  one = alone.fit_robustly(readings, trusted_days: [45.0])
   expect one.set_aside == [9, 11] and final_height(one.fit) == "174.4 ± 1.9"
 }
 
@@ -117,18 +119,17 @@ test "two bad readings can cost a good harvest, unless it's trusted" {
 test "a set that's found without trust is taken if its curve meets the trusted reading" {
   early = [3.5, 0.3, F64.nan(), 64.1, 149.2, 15.6, 156.0, 152.9, 156.2, 157.7, 154.1, 155.0]
   late = [157.4, 158.0, 154.8, 156.1, 156.0, 153.7, 155.3, 0.0, 157.4, 154.2, 153.8, 158.0]
-  heights = early[..] + late[..]
-  readings = List.filled_by(heights.size, i => Measurement { day: F64(7 * i), height: heights[i] })
+  readings = evenly(7.0, early[..] + late[..])
 
-  one = trusting([28.0], readings)
+  one = alone.fit_robustly(readings, trusted_days: [28.0])
   expect one.set_aside == [2, 5, 19] and final_height(one.fit) == "155.7 ± 0.4"
 }
 
 // If the search went on to its other starts, it would blame days 12 and 15.
 test "the search gives up if a set that's found without trust holds the trusted reading" {
   heights = [2.0, 8.0, 12.0, 51.0, 51.0, 74.0, 114.0, 104.0, 110.0, 108.0, 109.0, 115.0]
-  readings = List.filled_by(heights.size, i => Measurement { day: F64(3 * i), height: heights[i] })
+  readings = evenly(3.0, heights)
 
-  one = trusting([9.0], readings)
+  one = alone.fit_robustly(readings, trusted_days: [9.0])
   expect one.set_aside == [] and one.fit is :erratic(_)
 }

@@ -1,32 +1,23 @@
 // Checks that one bad reading costs a seedling no good ones, on schedules where it easily could.
 
-import seedlings { Fit, Measurement, RobustFit }
+import seedlings { Measurement, RobustFit }
+import ./alone
 import ./figures { final_height, midpoint, rate }
-
-// Readings that start on day 0, and are some days apart.
-fn evenly(apart: F64, heights: [F64]) -> List<Measurement> {
-  List.filled_by(heights.size, i => Measurement { day: apart * F64(i), height: heights[i] })
-}
+import ./readings { evenly }
 
 // A reading a week, from day 14.
 fn by_ruler(heights: [F64]) -> List<Measurement> {
   evenly(7.0, heights).map(m => Measurement { ..m, day: m.day + 14.0 })
 }
 
-fn robustly(readings: List<Measurement>, trusted_days: [F64] = []) -> RobustFit {
-  seedlings.fit_robustly([readings], 10.0, trusted_days: trusted_days)[0]
-}
-
-fn fit(readings: List<Measurement>) -> Fit { seedlings.fit([readings])[0] }
-
 test "an early blip from the camera costs no ruler reading" {
   var camera = List.filled(41, 0.0) + List.filled(11, 1.0) + List.filled(4, 2.0)
   camera[8] = 20.0
   readings = evenly(0.25, camera) + by_ruler([2.0, 34.0, 154.0, 196.0, 200.0])
 
-  one = robustly(readings)
+  one = alone.fit_robustly(readings)
   expect one.set_aside == [8] and final_height(one.fit) == "199.9 ± 0.2"
-  expect robustly(readings, [21.0]) == one
+  expect alone.fit_robustly(readings, trusted_days: [21.0]) == one
 }
 
 test "a blip costs no ruler reading among 200 usable ones, whatever else is listed" {
@@ -35,7 +26,7 @@ test "a blip costs no ruler reading among 200 usable ones, whatever else is list
   holes = List.filled(5, Measurement { day: 1.0, height: F64.nan() })
   readings = evenly(0.07, camera) + by_ruler([2.0, 34.0, 154.0, 196.0, 200.0]) + holes
 
-  one = robustly(readings)
+  one = alone.fit_robustly(readings)
   expect one.set_aside == [8, 200, 201, 202, 203, 204] and one.fit is :settled(_, _)
 }
 
@@ -44,13 +35,13 @@ test "a seedling that's still growing keeps its readings and is marked, if a fra
   late = [8.4, 16.2, 20.6, 26.6, 0.0, 35.0, 42.5, 57.9, 67.1, 74.8]
   readings = evenly(1.0, early[..] + late[..])
 
-  whole = fit(readings).attempt() else panic("it should have a curve")
-  expect robustly(readings) == RobustFit { fit: :erratic(whole), set_aside: [] }
+  whole = alone.fit(readings).attempt() else panic("it should have a curve")
+  expect alone.fit_robustly(readings) == RobustFit { fit: :erratic(whole), set_aside: [] }
   expect whole.curve.final_height.to_fixed(1) == "196.7"
 
   // A NaN still goes, and changes nothing else.
   with_nan = [Measurement { day: 5.0, height: F64.nan() }] + readings
-  expect robustly(with_nan) == RobustFit { fit: :erratic(whole), set_aside: [0] }
+  expect alone.fit_robustly(with_nan) == RobustFit { fit: :erratic(whole), set_aside: [0] }
 }
 
 test "a seedling that's still growing keeps its readings and its mark, if its last height slips" {
@@ -58,8 +49,8 @@ test "a seedling that's still growing keeps its readings and its mark, if its la
   late = [5.6, 6.6, 15.4, 21.1, 29.1, 36.4, 52.6, 71.9, 86.1, 1012.0]
   readings = evenly(1.0, early[..] + late[..])
 
-  expect robustly(readings) == RobustFit { fit: fit(readings), set_aside: [] }
-  expect fit(readings) is :unsettled(_)
+  expect alone.fit_robustly(readings) == RobustFit { fit: alone.fit(readings), set_aside: [] }
+  expect alone.fit(readings) is :unsettled(_)
 }
 
 test "trusting a good harvest costs no ruler reading" {
@@ -70,10 +61,10 @@ test "trusting a good harvest costs no ruler reading" {
   camera[48].height = 20.0
   readings = camera + by_ruler([14.0, 79.0, 99.0, 100.0, 100.0])
 
-  one = robustly(readings)
+  one = alone.fit_robustly(readings)
   expect one.set_aside == [48]
   expect rate(one.fit) == "0.454 ± 0.003" and midpoint(one.fit) == "18.06 ± 0.03"
-  expect robustly(readings, [42.0]) == one
+  expect alone.fit_robustly(readings, trusted_days: [42.0]) == one
 }
 
 fn fast_grower() -> List<Measurement> {
@@ -83,7 +74,7 @@ fn fast_grower() -> List<Measurement> {
 }
 
 test "a dropped frame costs a fast grower no other reading" {
-  one = robustly(fast_grower())
+  one = alone.fit_robustly(fast_grower())
   expect one.set_aside == [10]
   expect one.fit is :settled(found, errors)
     and "{found.curve.rate.to_fixed(2)} ± {errors.rate.to_fixed(2)}" == "0.75 ± 0.06"
@@ -91,7 +82,7 @@ test "a dropped frame costs a fast grower no other reading" {
 }
 
 test "a dropped frame on a trusted day stays, and there are no error bars" {
-  one = robustly(fast_grower(), [30.0])
+  one = alone.fit_robustly(fast_grower(), trusted_days: [30.0])
   expect one.set_aside == []
   expect one.fit is :erratic(found) and found.curve.final_height.to_fixed(1) == "92.8"
 }
@@ -115,20 +106,21 @@ test "a slipped decimal point is found wherever it's listed on its day" {
   position = each(6, 7, 8)
   readings.swap(7, position)
 
-  one = robustly(readings)
+  one = alone.fit_robustly(readings)
   expect one.set_aside == [position] and final_height(one.fit) == "187.0 ± 1.2"
 }
 
 test "of two lone culprits, the one whose fit is closer goes, whichever is listed first" {
   readings = evenly(4.0, [0.0, 2.0, 2.0, 4.0, 38.0, 60.0, 132.0, 158.0, 159.0, 162.0])
-  expect robustly(readings).set_aside == [4] and robustly(readings.reversed()).set_aside == [5]
+  expect alone.fit_robustly(readings).set_aside == [4]
+    and alone.fit_robustly(readings.reversed()).set_aside == [5]
 
   // The next reading is a lone culprit too.
-  expect robustly(readings, [16.0]).set_aside == [5]
+  expect alone.fit_robustly(readings, trusted_days: [16.0]).set_aside == [5]
 }
 
 test "a dropped frame just after the growth is set aside, though the readings are weekly" {
   heights = [1.0, 2.9, 1.4, 25.8, 79.3, 0.0, 104.1, 105.1, 103.7, 101.6, 103.6, 104.4]
-  one = robustly(evenly(7.0, heights))
+  one = alone.fit_robustly(evenly(7.0, heights))
   expect one.set_aside == [5] and final_height(one.fit) == "103.8 ± 0.6"
 }

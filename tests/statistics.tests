@@ -4,6 +4,7 @@
 import random
 import seedlings { Curve, Measurement }
 import ../demo/made_up
+import ./alone
 import ./least_squares { squared_error }
 
 test "the truth is within one standard error about two times in three" {
@@ -73,7 +74,7 @@ test "no nearby curve beats a settled one, and nor does the truth" (seed: u32) {
   var rng = random.new(seed)
   truth = made_up.curve(edit rng)
   measurements = made_up.measure(edit rng, truth, 2.0)
-  :settled(found, errors) = seedlings.fit([measurements])[0] else panic("it should settle")
+  :settled(found, errors) = alone.fit(measurements) else panic("it should settle")
 
   best = squared_error(found.curve, measurements)
   expect found.squared_error.is_near(best, 1e-10 * best)
