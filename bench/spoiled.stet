@@ -5,6 +5,7 @@
 import random
 import seedlings { Curve, Measurement, RobustFit }
 import ../demo/made_up
+import ./coverage { Coverage }
 import ./exact { fingerprint }
 
 const tolerance = 10.0
@@ -47,16 +48,8 @@ fn are_consistent(results: [RobustFit], batch: [List<Measurement>]) -> Bool {
 
 // Whether 99% settled, with bars that hold the truth about two times in three.
 fn are_trustworthy(results: [RobustFit], truths: [Curve]) -> Bool {
-  var settled = 0, covered = [0; 3]
-  for i, truth in truths {
-    :settled(found, errors) = results[i].fit else continue
-    settled += 1
-    covered[0] += Int(found.curve.final_height.is_near(truth.final_height, errors.final_height))
-    covered[1] += Int(found.curve.rate.is_near(truth.rate, errors.rate))
-    covered[2] += Int(found.curve.midpoint.is_near(truth.midpoint, errors.midpoint))
-  }
-
-  percents = covered.map(count => 100 * count / truths.size)
+  Coverage { settled, hits } = Coverage(results.map(one => one.fit), truths)
+  percents = hits.map(count => 100 * count / truths.size)
   Console.print("  their bars hold the truth {percents} times in 100")
   100 * settled >= 99 * truths.size and percents.all(percent => 64 <= percent <= 70)
 }

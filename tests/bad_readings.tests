@@ -2,6 +2,7 @@
 
 import random
 import seedlings { Curve, Fit, Measurement, RobustFit }
+import ../bench/coverage { Coverage }
 import ../bench/exact { fingerprint }
 import ../demo/made_up
 import ../fitting/outliers
@@ -228,19 +229,12 @@ fn expect_rescued(spoil: fn(edit random.Rng, edit List<Measurement>)) {
     readings
   })
 
-  var settled = 0, covered = [0; 3]
-  for i, one in seedlings.fit_robustly(batch, 10.0) {
-    :settled(found, errors) = one.fit else continue
-    settled += 1
-    covered[0] += Int(found.curve.final_height.is_near(truths[i].final_height, errors.final_height))
-    covered[1] += Int(found.curve.rate.is_near(truths[i].rate, errors.rate))
-    covered[2] += Int(found.curve.midpoint.is_near(truths[i].midpoint, errors.midpoint))
-  }
-
+  fits = seedlings.fit_robustly(batch, 10.0).map(one => one.fit)
+  Coverage { settled, hits } = Coverage(fits, truths)
   expect settled >= 990
 
   // Student's t gives about 676 of 1,000, with a deviation of 15.
-  for count in covered { expect 630 <= count <= 720 }
+  for count in hits { expect 630 <= count <= 720 }
 }
 
 test "seedlings with a slipped decimal point settle, with bars that hold the truth" {

@@ -3,6 +3,7 @@
 
 import random
 import seedlings { Curve, Measurement }
+import ../bench/coverage { Coverage }
 import ../demo/made_up
 import ./alone
 import ./least_squares { squared_error }
@@ -12,16 +13,11 @@ test "the truth is within one standard error about two times in three" {
   truths = List.filled_by(2000, _ => made_up.curve(edit rng))
   fits = seedlings.fit(truths.map(truth => made_up.measure(edit rng, truth, 2.0)))
 
-  var covered = [0; 3]
-  for i, truth in truths {
-    :settled(found, errors) = fits[i] else panic("every healthy seedling should settle")
-    covered[0] += Int(found.curve.final_height.is_near(truth.final_height, errors.final_height))
-    covered[1] += Int(found.curve.rate.is_near(truth.rate, errors.rate))
-    covered[2] += Int(found.curve.midpoint.is_near(truth.midpoint, errors.midpoint))
-  }
+  Coverage { settled, hits } = Coverage(fits, truths)
+  expect settled == 2000
 
   // Student's t with 37 degrees of freedom gives 1,352 of 2,000, with a deviation of 21.
-  for count in covered { expect 1290 <= count <= 1415 }
+  for count in hits { expect 1290 <= count <= 1415 }
 }
 
 test "with few measurements, error bars hold the truth as often as Student's t says" {
@@ -29,21 +25,17 @@ test "with few measurements, error bars hold the truth as often as Student's t s
   (count, share) = each((4, 0.5), (5, 0.5774), (8, 0.6368))
   truth = Curve { final_height: 100.0, rate: 0.25, midpoint: 20.0 }
 
-  var rng = random.new(1), covered = [0; 3]
+  var rng = random.new(1)
   fits = seedlings.fit(List.filled_by(2000, _ => List.filled_by(count, i => {
     day = 8.0 + 30.0 * F64(i) / F64(count - 1)
     Measurement { day, height: truth.height_at(day) + 0.5 * rng.normal() }
   })))
 
-  for fit in fits {
-    :settled(found, errors) = fit else panic("every healthy seedling should settle")
-    covered[0] += Int(found.curve.final_height.is_near(truth.final_height, errors.final_height))
-    covered[1] += Int(found.curve.rate.is_near(truth.rate, errors.rate))
-    covered[2] += Int(found.curve.midpoint.is_near(truth.midpoint, errors.midpoint))
-  }
+  Coverage { settled, hits } = Coverage(fits, List.filled(2000, truth))
+  expect settled == 2000
 
   // Each count has a deviation of about 22.
-  for hits in covered { expect F64(hits).is_near(2000.0 * share, 66.0) }
+  for held in hits { expect F64(held).is_near(2000.0 * share, 66.0) }
 }
 
 test "however early the measuring stops, under one seedling in 100 gets bars that are far out" {
