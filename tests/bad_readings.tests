@@ -1,128 +1,17 @@
 // Checks `fit_robustly` against its rules, and counts how many spoiled seedlings it rescues.
 
 import random
-import seedlings { Curve, Fit, Measurement, RobustFit }
+import seedlings { Curve, Measurement, RobustFit }
 import ../bench/coverage { Coverage }
 import ../bench/exact { fingerprint }
 import ../demo/made_up
-import ../fitting/outliers
-import ../fitting/plain
-import ../fitting/trusted { TrustedDays }
 import ./alone
-import ./readings { on_curve }
-
-fn is_usable(m: Measurement) -> Bool { m.day.is_finite() and m.height.is_finite() }
-
-fn is_within(m: Measurement, curve: Curve, tolerance: F64) -> Bool {
-  (m.height - curve.height_at(m.day)).abs() <= tolerance
-}
-
-// The fit that each lone culprit gives, where the rule on them applies.
-fn culprits_fits(usable: [Measurement], tolerance: F64, max_steps: Size, days: [F64]) -> List<Fit> {
-  var fits = List<Fit>()
-  if not (8 <= usable.size <= 200) { return fits }
-
-  for k, suspect in usable {
-    others = usable[..k] + usable[k + 1..]
-    fit = plain.fit([others], max_steps)[0]
-    if fit is :settled(found, _) | :inconclusive(found)
-        and not days.has(suspect.day)
-        and not is_within(suspect, found.curve, tolerance)
-        and others.all(m => is_within(m, found.curve, tolerance)) {
-      fits.push(fit)
-    }
-  }
-
-  fits
-}
-
-// Checks one result by the rules, with the plain version's fits.
-fn expect_allowed(
-  one: RobustFit,
-  given: [Measurement],
-  tolerance: F64,
-  max_steps: Size,
-  trusted_days: [F64] = [],
-) {
-  positions = List.filled_by(given.size, i => i)
-  expect one.set_aside == positions.filter(i => one.set_aside.has(i))
-
-  kept = positions.filter(i => not one.set_aside.has(i)).map(i => given[i])
-  blamed = one.set_aside.map(i => given[i]).filter(is_usable)
-  usable = given.filter(is_usable)
-  expect kept.all(is_usable)
-
-  first = plain.fit([usable], max_steps)[0]
-  if first.attempt() is some(found) and not usable.all(m => is_within(m, found.curve, tolerance)) {
-    culprits = culprits_fits(usable, tolerance, max_steps, trusted_days)
-    settled = culprits.filter(fit => fit is :settled(_, _)).map(fingerprint)
-    if not settled.is_empty() {
-      expect blamed.size == 1 and settled.has(fingerprint(one.fit))
-    } else if not culprits.is_empty() {
-      expect blamed.is_empty()
-    }
-
-    // The search has the last word if there's no lone culprit, or if it blames just one reading.
-    if outliers.find_set(usable, tolerance, max_steps, TrustedDays(trusted_days)) is some(fit) {
-      :settled(searched, _) = fit else panic("it should settle")
-      if culprits.is_empty()
-          or usable.count(m => not is_within(m, searched.curve, tolerance)) == 1 {
-        expect fingerprint(one.fit) == fingerprint(fit)
-      }
-    }
-
-    if blamed.is_empty() {
-      expected: Fit = if first is :settled(_, _) | :inconclusive(_) {
-        :erratic(found)
-      } else {
-        first
-      }
-
-      expect fingerprint(one.fit) == fingerprint(expected)
-    } else {
-      expect usable.size >= 8 and 5 * blamed.size <= usable.size
-      expect fingerprint(one.fit) == fingerprint(plain.fit([kept], max_steps)[0])
-      expect one.fit is :settled(rescued, _)
-        and kept.all(m => is_within(m, rescued.curve, tolerance))
-        and not blamed.any(m => is_within(m, rescued.curve, tolerance))
-    }
-  } else {
-    expect blamed.is_empty() and fingerprint(one.fit) == fingerprint(first)
-  }
-}
-
-// Any seedling at all, which may then have bad readings too.
-fn any_misread(edit rng: random.Rng) -> List<Measurement> {
-  var readings = made_up.any_seedling(edit rng)
-  if rng.chance(0.5) { made_up.drop_frames(edit rng, edit readings) }
-  if rng.chance(0.5) and readings.size > 0 { made_up.slip_decimal_point(edit rng, edit readings) }
-
-  holes = [0.0, 0.0, 0.05, 0.4][rng.below(4)]
-  for edit m in readings {
-    if rng.chance(holes) { m.height = [F64.nan(), F64.infinity()][rng.below(2)] }
-    if rng.chance(holes) {
-      m.day = [F64.nan(), F64.infinity(), -F64.infinity()][rng.below(3)]
-    }
-  }
-
-  readings
-}
-
-const tolerances = [5e-324, 1e-6, 3.0, 10.0, 10.0, 10.0, 60.0, 1e300, F64.infinity()]
-
-test "any seedling gets a result that the rules allow" (seed: u32, max_steps: u8) {
-  var rng = random.new(seed)
-  tolerance = tolerances[rng.below(tolerances.size)]
-  batch = List.filled_by(4, _ => any_misread(edit rng))
-  results = seedlings.fit_robustly(batch, tolerance, max_steps)
-
-  expect results.size == batch.size
-  for i, given in batch { expect_allowed(results[i], given, tolerance, max_steps) }
-}
+import ./readings { any_misread, any_tolerance, on_curve }
+import ./robust_rules { Call, expect_allowed, is_usable }
 
 test "trusted readings stay, the other rules hold, and other seedlings don't change" (seed: u32) {
   var rng = random.new(seed)
-  tolerance = tolerances[rng.below(tolerances.size)]
+  tolerance = any_tolerance(edit rng)
   batch = List.filled_by(3, _ => any_misread(edit rng))
   share = [0.05, 0.3, 1.0][rng.below(3)]
   var days = (batch[0] + batch[1]).map(m => m.day).filter(_ => rng.chance(share))
@@ -130,7 +19,7 @@ test "trusted readings stay, the other rules hold, and other seedlings don't cha
 
   for i, one in seedlings.fit_robustly(batch, tolerance, trusted_days: days) {
     given = batch[i]
-    expect_allowed(one, given, tolerance, 100, days)
+    expect_allowed(one, given, Call { tolerance, trusted_days: days })
     expect not one.set_aside.any(k => is_usable(given[k]) and days.has(given[k].day))
     if not given.any(m => is_usable(m) and days.has(m.day)) {
       usual = seedlings.fit_robustly([given], tolerance)[0]
@@ -169,7 +58,7 @@ test "a lone culprit costs no other reading, on any schedule and with any trust"
   batch = List.filled_by(10, _ => misread_once(edit rng))
   days = [14.0, 21.0, 35.0, 42.0].filter(_ => rng.chance(0.3))
   for i, one in seedlings.fit_robustly(batch, 10.0, trusted_days: days) {
-    expect_allowed(one, batch[i], 10.0, 100, days)
+    expect_allowed(one, batch[i], Call { tolerance: 10.0, trusted_days: days })
   }
 }
 

@@ -1,6 +1,8 @@
 // Builds one seedling's readings, for the tests.
 
+import random
 import seedlings { Curve, Measurement }
+import ../demo/made_up
 
 pub fn measured(days: [F64], heights: [F64]) -> List<Measurement> {
   require days.size == heights.size
@@ -31,3 +33,24 @@ pub fn misread_bean(changes: [(Int, F64)]) -> List<Measurement> {
   for (day, height) in changes { readings[day / 3].height = height }
   readings
 }
+
+// Any seedling at all, which may then have bad readings too.
+pub fn any_misread(edit rng: random.Rng) -> List<Measurement> {
+  var readings = made_up.any_seedling(edit rng)
+  if rng.chance(0.5) { made_up.drop_frames(edit rng, edit readings) }
+  if rng.chance(0.5) and readings.size > 0 { made_up.slip_decimal_point(edit rng, edit readings) }
+
+  holes = [0.0, 0.0, 0.05, 0.4][rng.below(4)]
+  for edit m in readings {
+    if rng.chance(holes) { m.height = [F64.nan(), F64.infinity()][rng.below(2)] }
+    if rng.chance(holes) {
+      m.day = [F64.nan(), F64.infinity(), -F64.infinity()][rng.below(3)]
+    }
+  }
+
+  readings
+}
+
+const tolerances = [5e-324, 1e-6, 3.0, 10.0, 10.0, 10.0, 60.0, 1e300, F64.infinity()]
+
+pub fn any_tolerance(edit rng: random.Rng) -> F64 { tolerances[rng.below(tolerances.size)] }
