@@ -6,61 +6,8 @@ import ../bench/coverage { Coverage }
 import ../bench/exact { fingerprint }
 import ../demo/made_up
 import ./alone
-import ./readings { any_misread, any_tolerance, on_curve }
-import ./robust_rules { Call, expect_allowed, is_usable }
-
-test "trusted readings stay, the other rules hold, and other seedlings don't change" (seed: u32) {
-  var rng = random.new(seed)
-  tolerance = any_tolerance(edit rng)
-  batch = List.filled_by(3, _ => any_misread(edit rng))
-  share = [0.05, 0.3, 1.0][rng.below(3)]
-  var days = (batch[0] + batch[1]).map(m => m.day).filter(_ => rng.chance(share))
-  rng.shuffle(edit days)
-
-  for i, one in seedlings.fit_robustly(batch, tolerance, trusted_days: days) {
-    given = batch[i]
-    expect_allowed(one, given, Call { tolerance, trusted_days: days })
-    expect not one.set_aside.any(k => is_usable(given[k]) and days.has(given[k].day))
-    if not given.any(m => is_usable(m) and days.has(m.day)) {
-      usual = seedlings.fit_robustly([given], tolerance)[0]
-      expect fingerprint(one.fit) == fingerprint(usual.fit) and one.set_aside == usual.set_aside
-    }
-  }
-}
-
-// The days of a season that's even, cut short, bunched into visits, or starts under a camera.
-fn any_days(edit rng: random.Rng) -> List<F64> {
-  count = 8 + rng.below(17)
-  match rng.below(4) {
-    0 => List.filled_by(count, i => F64(7 * i))
-    1 => List.filled_by(count, i => F64(i + 20 - count))
-    2 => List.filled_by(count, i => F64(7 + 7 * (5 * i / count)))
-    else => List.filled_by(count, i => 0.5 * F64(i)) + [14.0, 21.0, 28.0, 35.0, 42.0]
-  }
-}
-
-// A healthy seedling with one bad reading, which may be shuffled, and may have a NaN too.
-fn misread_once(edit rng: random.Rng) -> List<Measurement> {
-  truth = made_up.curve(edit rng)
-  var readings = any_days(edit rng).map(day => {
-    Measurement { day, height: truth.height_at(day) + 2.0 * rng.normal() }
-  })
-
-  edit bad = readings[rng.below(readings.size)]
-  bad.height = [0.0, 10.0 * bad.height, bad.height + 20.0][rng.below(3)]
-  if rng.chance(0.2) { readings.push(Measurement { day: 1.0, height: F64.nan() }) }
-  if rng.chance(0.5) { rng.shuffle(edit readings) }
-  readings
-}
-
-test "a lone culprit costs no other reading, on any schedule and with any trust" (seed: u32) {
-  var rng = random.new(seed)
-  batch = List.filled_by(10, _ => misread_once(edit rng))
-  days = [14.0, 21.0, 35.0, 42.0].filter(_ => rng.chance(0.3))
-  for i, one in seedlings.fit_robustly(batch, 10.0, trusted_days: days) {
-    expect_allowed(one, batch[i], Call { tolerance: 10.0, trusted_days: days })
-  }
-}
+import ./figures { final_height }
+import ./readings { any_misread, days_to_harvest, measured, on_curve }
 
 test "a seedling's result and positions are the same alone as in any company" {
   var rng = random.new(1)
@@ -144,37 +91,6 @@ test "seedlings whose camera failed for the last eight days settle, with bars th
   })
 }
 
-test "as many seedlings settle with their harvest trusted, and those that had lost it are mended" {
-  set_time_limit(120s)
-  slips = each(1, 2)
-  var rng = random.new(3)
-  truths = List.filled_by(1000, _ => made_up.curve(edit rng))
-  batch = truths.map(truth => {
-    var readings = made_up.measure_to_harvest(edit rng, truth, 2.0)
-    for _ in 0..slips {
-      made_up.slip_decimal_point(edit rng, edit readings[..made_up.camera_days])
-    }
-
-    readings
-  })
-
-  before = seedlings.fit_robustly(batch, 10.0)
-  after = seedlings.fit_robustly(batch, 10.0, trusted_days: [made_up.harvest_day])
-  expect not after.any(one => one.set_aside.has(made_up.camera_days))
-  expect after.count(one => one.fit is :settled(_, _))
-    >= before.count(one => one.fit is :settled(_, _))
-
-  var blamed = 0, mended = 0
-  for i, truth in truths {
-    if not before[i].set_aside.has(made_up.camera_days) { continue }
-    blamed += 1
-    :settled(found, _) = after[i].fit else continue
-    mended += Int(found.curve.final_height.is_near(truth.final_height, 6.0))  // Thrice the noise.
-  }
-
-  expect if slips == 1 { blamed == 0 } else { blamed >= 40 and 100 * mended >= 95 * blamed }
-}
-
 test "five times the noise touches no clean seedling" {
   var rng = random.new(2)
   batch = List.filled_by(4000, _ => {
@@ -184,4 +100,11 @@ test "five times the noise touches no clean seedling" {
 
   untouched = seedlings.fit(batch).map(fit => RobustFit { fit, set_aside: [] })
   expect seedlings.fit_robustly(batch, 10.0) == untouched
+}
+
+test "two readings are set aside where no one reading is to blame" {
+  one = alone.fit_robustly(measured(days_to_harvest, [
+    3.4, 5.4, 0.0, 17.6, 32.0, 0.0, 72.6, 0.0, 91.7, 93.9,
+  ]))
+  expect one.set_aside == [5, 7] and final_height(one.fit) == "94.4 ± 2.9"
 }

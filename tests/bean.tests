@@ -25,22 +25,6 @@ test "a height that's exactly the tolerance away is within it" {
   expect alone.fit_robustly(bean, furthest * (1.0 - 1e-15)).fit != alone.fit(bean)
 }
 
-test "a last height that's far too large is set aside, wherever it comes in the list" {
-  readings = misread_bean([(27, each(893.0, 1e300))])
-  one = alone.fit_robustly(readings)
-  expect one == RobustFit { fit: alone.fit(copy bean[..9]), set_aside: [9] }
-  expect final_height(one.fit) == "90.1 ± 1.1" and rate(one.fit) == "0.297 ± 0.009"
-  expect alone.fit_robustly(readings.reversed()) == RobustFit { fit: one.fit, set_aside: [0] }
-}
-
-expect alone.fit(misread_bean([(27, 893.0)])) is :unsettled(found)
-  and found.curve.final_height > 30_000.0
-
-test "a frame that reads 0 is set aside" {
-  one = alone.fit_robustly(misread_bean([(15, 0.0)]))
-  expect one.set_aside == [5] and final_height(one.fit) == "90.7 ± 0.8"
-}
-
 test "a bad reading that's within a wide tolerance stays" {
   readings = misread_bean([(15, 0.0)])
   one = alone.fit_robustly(readings, 60.0)
@@ -117,21 +101,6 @@ test "a tolerance has to be above zero, even for an empty batch" {
 }
 
 expect seedlings.fit_robustly([], 10.0) == []
-
-test "a mistyped height in mid-growth is set aside" {
-  one = alone.fit_robustly(misread_bean([(12, 120.0)]))
-  expect one.set_aside == [4] and final_height(one.fit) == "90.4 ± 0.8"
-}
-
-test "a bad first height is set aside, unless day -0 is trusted" {
-  readings = misread_bean([(0, 41.0)])
-  one = alone.fit_robustly(readings)
-  expect one.set_aside == [0] and final_height(one.fit) == "90.5 ± 0.8"
-
-  trusting = alone.fit_robustly(readings, trusted_days: [-0.0])
-  expect trusting.set_aside == []
-  expect trusting.fit is :erratic(found) and found.curve.final_height.to_fixed(1) == "101.1"
-}
 
 test "with no steps allowed, nothing is set aside" {
   one = alone.fit_robustly(misread_bean([(15, 0.0)]), max_steps: 0)

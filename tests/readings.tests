@@ -34,6 +34,16 @@ pub fn misread_bean(changes: [(Int, F64)]) -> List<Measurement> {
   readings
 }
 
+// These two were measured by hand at harvest. The sunflower's frame on day 24 reads 0, and the
+// pea's decimal point slipped on day 15.
+pub const days_to_harvest = [0.0, 3.0, 6.0, 9.0, 12.0, 15.0, 18.0, 21.0, 24.0, 45.0]
+
+pub const sunflower =
+  measured(days_to_harvest, [1.3, 1.5, 0.6, 4.1, 12.1, 22.6, 37.2, 56.1, 0.0, 162.6])
+
+pub const pea =
+  measured(days_to_harvest, [3.0, 2.7, 5.2, 9.6, 27.9, 468.0, 74.2, 95.8, 112.6, 146.4])
+
 // Any seedling at all, which may then have bad readings too.
 pub fn any_misread(edit rng: random.Rng) -> List<Measurement> {
   var readings = made_up.any_seedling(edit rng)

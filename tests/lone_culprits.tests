@@ -1,9 +1,47 @@
-// Checks that one bad reading costs a seedling no good ones, on schedules where it easily could.
+// Checks the rule on lone culprits: one bad reading costs a seedling no good ones, even on
+// schedules where it easily could.
 
+import random
 import seedlings { Measurement, RobustFit }
+import ../demo/made_up
 import ./alone
 import ./figures { final_height, midpoint, rate }
-import ./readings { evenly }
+import ./readings { bean, evenly, misread_bean, pea, sunflower }
+import ./robust_rules { Call, expect_allowed }
+
+test "a last height that's far too large is set aside, wherever it comes in the list" {
+  readings = misread_bean([(27, each(893.0, 1e300))])
+  one = alone.fit_robustly(readings)
+  expect one == RobustFit { fit: alone.fit(copy bean[..9]), set_aside: [9] }
+  expect final_height(one.fit) == "90.1 ± 1.1" and rate(one.fit) == "0.297 ± 0.009"
+  expect alone.fit_robustly(readings.reversed()) == RobustFit { fit: one.fit, set_aside: [0] }
+}
+
+expect alone.fit(misread_bean([(27, 893.0)])) is :unsettled(found)
+  and found.curve.final_height > 30_000.0
+
+test "a frame that reads 0 is set aside" {
+  one = alone.fit_robustly(misread_bean([(15, 0.0)]))
+  expect one.set_aside == [5] and final_height(one.fit) == "90.7 ± 0.8"
+}
+
+test "a mistyped height in mid-growth is set aside" {
+  one = alone.fit_robustly(misread_bean([(12, 120.0)]))
+  expect one.set_aside == [4] and final_height(one.fit) == "90.4 ± 0.8"
+}
+
+test "a bad first height is set aside" {
+  one = alone.fit_robustly(misread_bean([(0, 41.0)]))
+  expect one.set_aside == [0] and final_height(one.fit) == "90.5 ± 0.8"
+}
+
+test "one bad reading doesn't cost a harvest, even if that isn't trusted" {
+  one = alone.fit_robustly(sunflower)
+  expect one.set_aside == [8] and final_height(one.fit) == "164.3 ± 1.9"
+
+  other = alone.fit_robustly(pea)
+  expect other.set_aside == [5] and final_height(other.fit) == "145.1 ± 3.1"
+}
 
 // A reading a week, from day 14.
 fn by_ruler(heights: [F64]) -> List<Measurement> {
@@ -123,4 +161,38 @@ test "a dropped frame just after the growth is set aside, though the readings ar
   heights = [1.0, 2.9, 1.4, 25.8, 79.3, 0.0, 104.1, 105.1, 103.7, 101.6, 103.6, 104.4]
   one = alone.fit_robustly(evenly(7.0, heights))
   expect one.set_aside == [5] and final_height(one.fit) == "103.8 ± 0.6"
+}
+
+// The days of a season that's even, cut short, bunched into visits, or starts under a camera.
+fn any_days(edit rng: random.Rng) -> List<F64> {
+  count = 8 + rng.below(17)
+  match rng.below(4) {
+    0 => List.filled_by(count, i => F64(7 * i))
+    1 => List.filled_by(count, i => F64(i + 20 - count))
+    2 => List.filled_by(count, i => F64(7 + 7 * (5 * i / count)))
+    else => List.filled_by(count, i => 0.5 * F64(i)) + [14.0, 21.0, 28.0, 35.0, 42.0]
+  }
+}
+
+// A healthy seedling with one bad reading, which may be shuffled, and may have a NaN too.
+fn misread_once(edit rng: random.Rng) -> List<Measurement> {
+  truth = made_up.curve(edit rng)
+  var readings = any_days(edit rng).map(day => {
+    Measurement { day, height: truth.height_at(day) + 2.0 * rng.normal() }
+  })
+
+  edit bad = readings[rng.below(readings.size)]
+  bad.height = [0.0, 10.0 * bad.height, bad.height + 20.0][rng.below(3)]
+  if rng.chance(0.2) { readings.push(Measurement { day: 1.0, height: F64.nan() }) }
+  if rng.chance(0.5) { rng.shuffle(edit readings) }
+  readings
+}
+
+test "a lone culprit costs no other reading, on any schedule and with any trust" (seed: u32) {
+  var rng = random.new(seed)
+  batch = List.filled_by(10, _ => misread_once(edit rng))
+  days = [14.0, 21.0, 35.0, 42.0].filter(_ => rng.chance(0.3))
+  for i, one in seedlings.fit_robustly(batch, 10.0, trusted_days: days) {
+    expect_allowed(one, batch[i], Call { tolerance: 10.0, trusted_days: days })
+  }
 }

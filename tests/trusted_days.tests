@@ -1,27 +1,20 @@
-// Checks trusted days on a sunflower and a pea, which were measured by hand at harvest.
+// Checks that the readings of trusted days stay, and what else trust does and doesn't change.
 
+import random
 import seedlings { BadTolerance, Measurement, RobustFit }
+import ../bench/exact { fingerprint }
+import ../demo/made_up
 import ./alone
 import ./figures { final_height, midpoint, rate }
-import ./readings { evenly, measured, misread_bean }
-
-const days = [0.0, 3.0, 6.0, 9.0, 12.0, 15.0, 18.0, 21.0, 24.0, 45.0]
-const sunflower = measured(days, [1.3, 1.5, 0.6, 4.1, 12.1, 22.6, 37.2, 56.1, 0.0, 162.6])
-const pea = measured(days, [3.0, 2.7, 5.2, 9.6, 27.9, 468.0, 74.2, 95.8, 112.6, 146.4])
-
-test "one bad reading doesn't cost a harvest, even if that isn't trusted" {
-  one = seedlings.fit_robustly([sunflower], 10.0)[0]
-  expect one.set_aside == [8] and final_height(one.fit) == "164.3 ± 1.9"
-  expect alone.fit_robustly(sunflower, trusted_days: []) == one
-  expect alone.fit_robustly(sunflower, trusted_days: [45.5, F64.nan(), F64.infinity()]) == one
-
-  other = alone.fit_robustly(pea)
-  expect other.set_aside == [5] and final_height(other.fit) == "145.1 ± 3.1"
+import ./readings {
+  any_misread, any_tolerance, days_to_harvest, evenly, misread_bean, pea, sunflower,
 }
+import ./robust_rules { Call, expect_allowed, is_usable }
 
-test "two readings are set aside where no one reading is to blame" {
-  one = alone.fit_robustly(measured(days, [3.4, 5.4, 0.0, 17.6, 32.0, 0.0, 72.6, 0.0, 91.7, 93.9]))
-  expect one.set_aside == [5, 7] and final_height(one.fit) == "94.4 ± 2.9"
+test "an empty list changes nothing, and nor do days that match no reading" {
+  usual = seedlings.fit_robustly([sunflower], 10.0)[0]
+  expect alone.fit_robustly(sunflower, trusted_days: []) == usual
+  expect alone.fit_robustly(sunflower, trusted_days: [45.5, F64.nan(), F64.infinity()]) == usual
 }
 
 test "a trusted harvest stays, and a frame that reads 0 goes" {
@@ -45,7 +38,7 @@ test "trust changes nothing for a clean pea" {
   one = alone.fit_robustly(readings)
   expect one.set_aside == [] and final_height(one.fit) == "145.0 ± 2.8"
   expect alone.fit_robustly(readings, trusted_days: [45.0]) == one
-    and alone.fit_robustly(readings, trusted_days: days) == one
+    and alone.fit_robustly(readings, trusted_days: days_to_harvest) == one
 }
 
 test "a NaN is set aside, even on a trusted day" {
@@ -97,11 +90,17 @@ test "a slipped decimal point on a trusted day stays, and there are no error bar
   expect whole is not :settled(_, _)
   for one in [
     alone.fit_robustly(pea, trusted_days: [15.0]),
-    alone.fit_robustly(pea, trusted_days: days),
+    alone.fit_robustly(pea, trusted_days: days_to_harvest),
   ] {
     expect one.set_aside == [] and one.fit.attempt() == whole.attempt()
     expect one.fit is not :settled(_, _)
   }
+}
+
+test "trusting day -0 keeps a bad height on day 0" {
+  one = alone.fit_robustly(misread_bean([(0, 41.0)]), trusted_days: [-0.0])
+  expect one.set_aside == []
+  expect one.fit is :erratic(found) and found.curve.final_height.to_fixed(1) == "101.1"
 }
 
 test "two bad readings can cost a good harvest, unless it's trusted" {
@@ -132,4 +131,54 @@ test "the search gives up if a set that's found without trust holds the trusted 
 
   one = alone.fit_robustly(readings, trusted_days: [9.0])
   expect one.set_aside == [] and one.fit is :erratic(_)
+}
+
+test "trusted readings stay, the other rules hold, and other seedlings don't change" (seed: u32) {
+  var rng = random.new(seed)
+  tolerance = any_tolerance(edit rng)
+  batch = List.filled_by(3, _ => any_misread(edit rng))
+  share = [0.05, 0.3, 1.0][rng.below(3)]
+  var days = (batch[0] + batch[1]).map(m => m.day).filter(_ => rng.chance(share))
+  rng.shuffle(edit days)
+
+  for i, one in seedlings.fit_robustly(batch, tolerance, trusted_days: days) {
+    given = batch[i]
+    expect_allowed(one, given, Call { tolerance, trusted_days: days })
+    expect not one.set_aside.any(k => is_usable(given[k]) and days.has(given[k].day))
+    if not given.any(m => is_usable(m) and days.has(m.day)) {
+      usual = seedlings.fit_robustly([given], tolerance)[0]
+      expect fingerprint(one.fit) == fingerprint(usual.fit) and one.set_aside == usual.set_aside
+    }
+  }
+}
+
+test "as many seedlings settle with their harvest trusted, and those that had lost it are mended" {
+  set_time_limit(120s)
+  slips = each(1, 2)
+  var rng = random.new(3)
+  truths = List.filled_by(1000, _ => made_up.curve(edit rng))
+  batch = truths.map(truth => {
+    var readings = made_up.measure_to_harvest(edit rng, truth, 2.0)
+    for _ in 0..slips {
+      made_up.slip_decimal_point(edit rng, edit readings[..made_up.camera_days])
+    }
+
+    readings
+  })
+
+  before = seedlings.fit_robustly(batch, 10.0)
+  after = seedlings.fit_robustly(batch, 10.0, trusted_days: [made_up.harvest_day])
+  expect not after.any(one => one.set_aside.has(made_up.camera_days))
+  expect after.count(one => one.fit is :settled(_, _))
+    >= before.count(one => one.fit is :settled(_, _))
+
+  var blamed = 0, mended = 0
+  for i, truth in truths {
+    if not before[i].set_aside.has(made_up.camera_days) { continue }
+    blamed += 1
+    :settled(found, _) = after[i].fit else continue
+    mended += Int(found.curve.final_height.is_near(truth.final_height, 6.0))  // Thrice the noise.
+  }
+
+  expect if slips == 1 { blamed == 0 } else { blamed >= 40 and 100 * mended >= 95 * blamed }
 }
