@@ -1,4 +1,5 @@
-// Checks that a seedling's fit is the plain version's, whatever shares its batch.
+// Checks that a seedling's result is the same whatever shares its batch, and that `fit` gives it
+// the plain version's.
 
 import random
 import seedlings { Fit, Measurement }
@@ -6,6 +7,7 @@ import ../bench/exact
 import ../demo/made_up
 import ../fitting/plain
 import ./alone
+import ./readings { any_misread }
 
 fn exactly(fits: [Fit]) -> List<Text> { fits.map(exact.fingerprint) }
 
@@ -63,4 +65,19 @@ test "a long seedling among short ones changes no fit, whether it comes early or
   var rng = random.new(size), batch = made_up.untidy_season(6, 24)
   batch[each(0, 11, 23)] = made_up.any_of_size(edit rng, size)
   expect exactly(seedlings.fit(batch, 20)) == exactly(plain.fit(batch, 20))
+}
+
+test "a seedling's result and positions are the same alone as in any company" {
+  var rng = random.new(1)
+  batch = List.filled_by(100, _ => any_misread(edit rng))
+  together = seedlings.fit_robustly(batch, 10.0)
+  reversed = seedlings.fit_robustly(batch.reversed(), 10.0).reversed()
+
+  for i, given in batch {
+    expected = alone.fit_robustly(given)
+    for one in [together[i], reversed[i]] {
+      expect exact.fingerprint(one.fit) == exact.fingerprint(expected.fit)
+        and one.set_aside == expected.set_aside
+    }
+  }
 }
