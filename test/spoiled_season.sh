@@ -4,5 +4,5 @@
 # which are the longest that the rule on lone culprits covers.
 set -e
 
-stet build bench/spoiled.stet -o tmp/spoiled
-tmp/spoiled
+stet build bench/check_spoiled.stet -o tmp/check_spoiled
+tmp/check_spoiled
