@@ -10,7 +10,7 @@ import ./schedule { fit_alone }
 import ./start { is_finite }
 import ./trusted { TrustedDays }
 
-part proofs/culprits
+part proofs/robust
 
 // What `fit_robustly` gives a seedling, where `whole` is the fit of all its readings.
 pub fn revise(

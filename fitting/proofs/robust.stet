@@ -1,87 +1,118 @@
-// Why deleting the readings that were set aside leaves those that the fit was made from.
+// Lemmas for the rule on lone culprits. Most show that a culprit whose fit is settled is the same
+// thing as a set of one that qualifies. The last two are for the claims on `fit_robustly` itself.
 
-part of proved
+part of robust
 
-proof fn never_erratic(given: [Measurement], max_steps: Size) {
-  require given.size <= model.longest_list
-  claim model.fit_one(given, max_steps) is not :erratic(_)
-
-  searched_or_refused(given, max_steps)
-}
-
-proof fn deleting_filters(given: [Measurement], positions: [Int], one: Fit, tolerance: F64) {
-  require every position, m in given {
-    positions.has(position) == not rules.keeps(one, m, tolerance)
-  }
-
+proof fn deleting_the_one_miss(curve: Curve, readings: [Measurement], k: Int, tolerance: F64) {
+  require 0 <= k < readings.size, rules.misses_only(curve, readings, k, tolerance)
+  claim readings.count(m => not rules.is_within(m, curve, tolerance)) == 1
   claim identical(
-    rules.without(given, positions),
-    rules.usable(given).filter(m => rules.keeps(one, m, tolerance)),
+    readings.filter(m => rules.is_within(m, curve, tolerance)),
+    rules.all_but(readings, k),
   )
 
-  if given.size > 0 {
-    deleting_filters(given[..given.size - 1], positions, one, tolerance)
+  (before, after) = (readings[..k], readings[k + 1..])
+  filter_all(before, m => rules.is_within(m, curve, tolerance))
+  filter_all(after, m => rules.is_within(m, curve, tolerance))
+  filter_join(before + [readings[k]], after, m => rules.is_within(m, curve, tolerance))
+}
+
+proof fn finding_the_one_miss(curve: Curve, readings: [Measurement], tolerance: F64) {
+  require readings.count(m => not rules.is_within(m, curve, tolerance)) == 1
+  claim any k in 0..readings.size { rules.misses_only(curve, readings, k, tolerance) }
+
+  last = readings.size - 1
+  if rules.is_within(readings[last], curve, tolerance) {
+    finding_the_one_miss(curve, readings[..last], tolerance)
   }
 }
 
-proof fn fit_is_of_what_remains(
-  one: Fit,
-  positions: [Int],
-  given: [Measurement],
+proof fn one_blamed_is_culprit(
+  fit: Fit,
+  readings: [Measurement],
   tolerance: F64,
   max_steps: Size,
+  days: [F64],
 ) {
-  require given.size <= model.longest_list,
-    rules.is_allowed(one, rules.usable(given), tolerance, max_steps),
-    rules.are_set_aside(positions, given, one, tolerance)
+  require readings.size <= model.longest_list, model.are_numbers(readings)
+  require rules.qualifies(fit, readings, tolerance, max_steps),
+    rules.keeps_days(fit, readings, tolerance, days)
+  require fit is :settled(found, _)
+    and readings.count(m => not rules.is_within(m, found.curve, tolerance)) == 1
+  claim rules.is_culprits_fit(fit, readings, tolerance, max_steps, days)
 
-  claim is_same_but_for_erratic(one, model.fit_one(rules.without(given, positions), max_steps))
-
-  usable = rules.usable(given)
-  deleting_filters(given, positions, one, tolerance)
-  never_erratic(usable, max_steps)
-  if one is :settled(found, _) and rules.qualifies(one, usable, tolerance, max_steps) {
-    filter_same(
-      usable,
-      m => rules.keeps(one, m, tolerance),
-      m => rules.is_within(m, found.curve, tolerance),
-    )
-  } else {
-    filter_all(usable, m => rules.keeps(one, m, tolerance))
-  }
-}
-
-// The usable readings that are set aside can be counted by their positions, or by the final fit.
-proof fn counting_positions(given: [Measurement], positions: [Int], one: Fit, tolerance: F64) {
-  require rules.are_set_aside(positions, given, one, tolerance)
-  claim positions.count(position => is_number(given[position]))
-    == rules.usable(given).count(m => not rules.keeps(one, m, tolerance))
-
-  if given.size > 0 {
-    last = given.size - 1
-    earlier = if positions.has(last) { positions[..positions.size - 1] } else { positions }
-    counting_positions(given[..last], earlier, one, tolerance)
-    count_same(
-      earlier,
-      position => is_number(given[position]),
-      position => is_number(given[..last][position]),
-    )
-  }
-}
-
-proof fn revise_ignores_other_days(
-  given: [Measurement],
-  tolerance: F64,
-  max_steps: Size,
-  trusted: TrustedDays,
-) {
-  require given.size <= model.longest_list
-  require every m in given { not (is_number(m) and rules.is_listed(m.day, trusted.days)) }
-
-  whole = model.fit_one(given, max_steps)
-  claim if robust.revise(given, whole, tolerance, max_steps, trusted) returns one {
-    if robust.revise(given, whole, tolerance, max_steps, TrustedDays([])) returns usual {
-      identical(one, usual)
+  if fit is :settled(found, _) {
+    finding_the_one_miss(found.curve, readings, tolerance)
+    prove every k in 0..readings.size {
+      if rules.misses_only(found.curve, readings, k, tolerance) {
+        identical(fit, model.fit_one(rules.all_but(readings, k), max_steps))
+          and rules.is_lone_culprit(readings, k, tolerance, max_steps, days)
+      }
+    } by {
+      deleting_the_one_miss(found.curve, readings, k, tolerance)
     }
   }
+}
+
+proof fn culprits_fit_qualifies(
+  fit: Fit,
+  readings: [Measurement],
+  tolerance: F64,
+  max_steps: Size,
+  days: [F64],
+) {
+  require rules.may_have_culprit(readings, tolerance, max_steps), fit is :settled(_, _)
+  require rules.is_culprits_fit(fit, readings, tolerance, max_steps, days)
+  claim rules.qualifies(fit, readings, tolerance, max_steps)
+  claim rules.keeps_days(fit, readings, tolerance, days)
+
+  if fit is :settled(found, _) {
+    prove every k in 0..readings.size {
+      if rules.misses_only(found.curve, readings, k, tolerance) {
+        readings.count(m => not rules.is_within(m, found.curve, tolerance)) == 1
+          and identical(
+            readings.filter(m => rules.is_within(m, found.curve, tolerance)),
+            rules.all_but(readings, k),
+          )
+      }
+    } by {
+      // The readings within tolerance are just those that the culprit's fit was made from.
+      deleting_the_one_miss(found.curve, readings, k, tolerance)
+    }
+  }
+}
+
+// Only the days that match a reading matter, so sorting the caller's list changes no culprit.
+pub proof fn other_days_make_no_culprits(
+  fit: Fit,
+  readings: [Measurement],
+  tolerance: F64,
+  max_steps: Size,
+  days: [F64],
+  others: [F64],
+) {
+  require every m in readings {
+    rules.is_listed(m.day, days) == rules.is_listed(m.day, others)
+  }
+
+  require rules.heeds_culprits(fit, readings, tolerance, max_steps, days)
+  claim rules.heeds_culprits(fit, readings, tolerance, max_steps, others)
+}
+
+// A seedling with a lone culprit loses one usable reading if it ends up settled, and otherwise
+// none.
+pub proof fn one_reading_goes_at_most(
+  fit: Fit,
+  readings: [Measurement],
+  culprit: Size,
+  tolerance: F64,
+  max_steps: Size,
+  days: [F64],
+) {
+  require model.are_numbers(readings),
+    rules.may_have_culprit(readings, tolerance, max_steps),
+    culprit < readings.size
+  require rules.is_lone_culprit(readings, culprit, tolerance, max_steps, days)
+  require rules.heeds_culprits(fit, readings, tolerance, max_steps, days)
+  claim readings.count(m => not rules.keeps(fit, m, tolerance)) == Int(fit is :settled(_, _))
 }

@@ -1,8 +1,8 @@
-// Carries the claims on one step of a search through to its end.
+// Lemmas for the claims on `fit`. They carry the claims on one step of a search through to its end.
 
 part of proved
 
-import ../equations
+import ../fitting/equations
 
 // A search's sums are those of its best curve, unless it has yet to accept a trial.
 spec fn is_sound(current: Search, measurements: [Measurement]) -> Bool {
@@ -124,6 +124,13 @@ proof fn searched_or_refused(given: [Measurement], max_steps: Size) {
   if model.refusal(given) is none {
     outcome_is_truthful(first_search(given), by_day(given), 0, max_steps)
   }
+}
+
+proof fn never_erratic(given: [Measurement], max_steps: Size) {
+  require given.size <= model.longest_list
+  claim model.fit_one(given, max_steps) is not :erratic(_)
+
+  searched_or_refused(given, max_steps)
 }
 
 spec fn is_within(one: Fit, squared_error: F64) -> Bool {
