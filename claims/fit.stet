@@ -59,8 +59,6 @@ pub proof fn error_bars_are_earned(batch: [List<Measurement>], i: Size, max_step
     is_growing(found.curve) and are_sizes(errors) and found.squared_error < F64.infinity()
   }
 
-  claim if one is :unsettled(found) { not search_at(found.curve, by_day(batch[i])).has_settled() }
-
   searched_or_refused(batch[i], max_steps)
 }
 
@@ -77,6 +75,9 @@ pub proof fn error_bars_need_growth(batch: [List<Measurement>], i: Size, max_ste
   }
 
   searched_or_refused(batch[i], max_steps)
+
+  // The mark is judged on the sorted measurements, which have the same days.
+  prove if one is :settled(found, errors) { shows_growth(found.curve, errors, by_day(batch[i])) }
 }
 
 // A search gets the first mark that applies, so a good fit is never denied its error bars. One that

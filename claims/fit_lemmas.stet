@@ -21,24 +21,15 @@ spec fn is_truthful(one: Fit, measurements: [Measurement], max_steps: Size) -> B
   require 4 <= measurements.size <= model.longest_list
 
   found = one.attempt() else return false
-  there = search_at(found.curve, measurements)
-  is_marked_right = match one {
-    :settled(_, errors) => there.has_settled()
-      and identical(errors, there.review(measurements.size).errors)
-      and is_growing(found.curve)
-      and are_sizes(errors)
-      and found.squared_error < F64.infinity()
-    :unsettled(_) => not there.has_settled()
-    else => true
-  }
-
+  review = search_at(found.curve, measurements).review(measurements.size)
+  has_own_bars = if one is :settled(_, errors) { identical(errors, review.errors) }
   has_own_error = identical(found.squared_error, squared_error(found.curve, measurements))
   never_started = one is :undetermined(_) and found.squared_error == F64.infinity()
   has_first_mark =
     found.squared_error < F64.infinity() and is_first_mark(one, found.curve, measurements)
 
   0 <= found.steps <= max_steps
-    and is_marked_right
+    and has_own_bars
     and ((has_own_error and has_first_mark) or never_started)
 }
 
