@@ -76,17 +76,6 @@ const preferred_jobs = 24
 const smallest_job = 512
 const largest_job = 4096
 
-// This holds each fit's place until it's overwritten. It's all zero bytes, which are the quickest
-// to fill a list with.
-const blank = Fit.settled(
-  Attempt {
-    curve: Curve { final_height: 0.0, rate: 0.0, midpoint: 0.0 },
-    squared_error: 0.0,
-    steps: 0,
-  },
-  StandardErrors { final_height: 0.0, rate: 0.0, midpoint: 0.0 },
-)
-
 // Fits a curve to each seedling's measurements by least squares, and returns the fits in the same
 // order. Seedlings needn't share their days, and the days needn't be sorted.
 pub fn fit(seedlings: [List<Measurement>], max_steps: Size = 100) -> List<Fit> {
@@ -98,7 +87,7 @@ pub fn fit(seedlings: [List<Measurement>], max_steps: Size = 100) -> List<Fit> {
   claim result.size == seedlings.size
   claim every i, given in seedlings { identical(result[i], model.fit_one(given, max_steps)) }
 
-  var fits = List.filled(seedlings.size, blank)
+  var fits = List.filled(seedlings.size, schedule.blank)
   job_size = seedlings.size.ceil_div(preferred_jobs).clamp(smallest_job, largest_job)
   fits.parallel_chunks(job_size, (first, edit chunk) => {
     // No blank is left in a chunk that's done.

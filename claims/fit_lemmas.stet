@@ -124,7 +124,7 @@ proof fn never_erratic(given: [Measurement], max_steps: Size) {
   searched_or_refused(given, max_steps)
 }
 
-spec fn is_within(one: Fit, squared_error: F64) -> Bool {
+spec fn has_error_at_most(one: Fit, squared_error: F64) -> Bool {
   one.attempt() is some(found) and found.squared_error <= squared_error
 }
 
@@ -141,7 +141,10 @@ proof fn outcome_is_no_worse(
 
   after = model.stepped(before, measurements)
   claim after.sums.squared_error <= before.sums.squared_error
-  claim is_within(model.outcome(before, measurements, steps, max_steps), after.sums.squared_error)
+  claim has_error_at_most(
+    model.outcome(before, measurements, steps, max_steps),
+    after.sums.squared_error,
+  )
 
   if not model.is_over(after, steps, max_steps) {
     outcome_is_no_worse(after, measurements, steps + 1, max_steps)
@@ -160,7 +163,7 @@ proof fn longer_search_is_no_worse(
     not before.sums.squared_error.is_nan()
   decreases fewer - steps
   claim model.outcome(before, measurements, steps, fewer).attempt() is some(earlier)
-    and is_within(model.outcome(before, measurements, steps, more), earlier.squared_error)
+    and has_error_at_most(model.outcome(before, measurements, steps, more), earlier.squared_error)
 
   after = model.stepped(before, measurements)
   outcome_is_no_worse(before, measurements, steps, more)
@@ -172,7 +175,7 @@ proof fn longer_search_is_no_worse(
 proof fn longer_fit_is_no_worse(given: [Measurement], fewer: Size, more: Size) {
   require given.size <= model.longest_list, fewer <= more
   claim if model.fit_one(given, fewer).attempt() is some(earlier) {
-    is_within(model.fit_one(given, more), earlier.squared_error)
+    has_error_at_most(model.fit_one(given, more), earlier.squared_error)
   }
 
   if model.refusal(given) is none {

@@ -5,8 +5,8 @@ import ./model
 import ./rows { Lane, LaneSet, Row, Sources, width, zeros }
 import ./tallies { Tally }
 
-// No list is longer.
-const largest_size: Size = 1 << 56
+// The shortest count when no lane is in use. It's the largest Size, so any real count replaces it.
+const no_shortest: Size = 1 << 56
 
 // One measurement from each lane's seedling.
 pub data Slot { day: Row = zeros, height: Row = zeros }
@@ -18,7 +18,7 @@ pub type Columns {
   pub readonly last_days: Row = zeros,
 
   // These cover the counts of all the lanes that are in use.
-  pub readonly shortest: Size = largest_size,
+  pub readonly shortest: Size = no_shortest,
   pub readonly longest: Size = 0,
 }
 
@@ -275,10 +275,10 @@ pub inline fn Columns.narrow_to(edit self, lanes: LaneSet) {
   claim @longest == 0
     or any lane in 0..width { rows.has(lanes, lane) and @longest == @counts[lane] }
 
-  var longest: Size = 0, shortest: Size = largest_size
+  var longest: Size = 0, shortest: Size = no_shortest
   for lane in 0..width {
     longest = max(longest, if rows.has(lanes, lane) { @counts[lane] } else { 0 })
-    shortest = min(shortest, if rows.has(lanes, lane) { @counts[lane] } else { largest_size })
+    shortest = min(shortest, if rows.has(lanes, lane) { @counts[lane] } else { no_shortest })
   }
 
   (@shortest, @longest) = (shortest, longest)

@@ -49,7 +49,7 @@ pub fn try_each(
 
   // These fits share the lanes, as a batch of seedlings would.
   suspects = List.filled_by(usable.size, k => k).filter(k => not trusted.has(usable[k].day))
-  var fits = List.filled(suspects.size, Fit.too_little_data)
+  var fits = List.filled(suspects.size, schedule.blank)
   schedule.fit(suspects.map(k => usable[..k] + usable[k + 1..]), max_steps, edit fits)
 
   var best = Finding.no_culprit

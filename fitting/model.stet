@@ -5,7 +5,7 @@ import ./equations { Equations }
 import ./logistic
 import ./search { Search, begin }
 
-// No list is longer, though one in a proof may be.
+// The most items that a list can hold when the program runs. A list in a proof may be longer.
 pub const longest_list = 1 << 48
 
 pub spec fn is_number(m: Measurement) -> Bool { m.day.is_finite() and m.height.is_finite() }

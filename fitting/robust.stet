@@ -7,7 +7,7 @@ import ./model
 import ./outliers
 import ./rules
 import ./schedule { fit_alone }
-import ./start { is_finite }
+import ./screening { is_finite }
 import ./trusted { TrustedDays }
 
 part proofs/robust

@@ -4,14 +4,25 @@
 // started together, which is far cheaper than one by one. But some need a hundred steps. So once
 // half have stopped, the rest move in with the stragglers, whose lanes are refilled one at a time.
 
-import ../seedlings { Fit, Measurement }
+import ../seedlings { Attempt, Curve, Fit, Measurement, StandardErrors }
 import ./lanes { Group, Lanes }
 import ./model { Job }
 import ./rows { width }
-import ./start
+import ./screening
 
 // A group that needs more than this is unlikely to stop together, and would leave lanes idle.
 const most_steps_together = 8
+
+// This holds each fit's place until `fit` overwrites it, and is never a result. It's all zero
+// bytes, which are the quickest to fill a list with.
+pub const blank = Fit.settled(
+  Attempt {
+    curve: Curve { final_height: 0.0, rate: 0.0, midpoint: 0.0 },
+    squared_error: 0.0,
+    steps: 0,
+  },
+  StandardErrors { final_height: 0.0, rate: 0.0, midpoint: 0.0 },
+)
 
 // Writes each seedling's fit at the same index.
 pub fn fit(seedlings: [List<Measurement>], max_steps: Size, edit fits: [Fit]) {
@@ -62,7 +73,7 @@ pub fn fit(seedlings: [List<Measurement>], max_steps: Size, edit fits: [Fit]) {
 pub fn fit_alone(take measurements: List<Measurement>, max_steps: Size) -> Fit {
   claim identical(result, model.fit_one(measurements, max_steps))
 
-  var fits = [Fit.too_little_data]
+  var fits = [blank]
   fit([measurements], max_steps, edit fits)
   fits[0]
 }
@@ -105,13 +116,14 @@ simd fn next_group(seedlings: [List<Measurement>], edit next: Size, edit fits: [
     next += 1
 
     measurements = seedlings[index]
-    glance = start.glance(measurements)
-    if glance is :doubtful and start.refusal(measurements) is some(mark) {
+    glance = screening.glance(measurements)
+    if glance is :doubtful and screening.refusal(measurements) is some(mark) {
       fits[index] = mark
       continue
     }
 
-    is_in_order = glance is :in_order or (glance is :doubtful and start.is_in_order(measurements))
+    is_in_order =
+      glance is :in_order or (glance is :doubtful and screening.is_in_order(measurements))
     group.out_of_order |= u8(Int(not is_in_order)) << group.size
     group.indexes[group.size] = index
     group.size += 1

@@ -129,8 +129,11 @@ proof fn signs_hold(variance: F64, spread: F64, curve: Curve) {
   prove not (variance.sqrt() < 0.0)
 }
 
-// The result of a search that has stopped, given its own review. It was over `_count` measurements,
-// of which the latest was on `last_day`.
+// The result of a search that has stopped, and whose latest measurement was on `last_day`.
+//
+// It takes the review ready made, so that eight lanes can work theirs out together. Only the
+// clauses use `_count`, the number of measurements. They need it to say that the review is this
+// search's own.
 pub inline fn Search.verdict(self, steps: Int, _count: Size, last_day: F64, review: Review) -> Fit {
   proved require _count >= 4, identical(review, @review(_count))
 
