@@ -10,11 +10,6 @@ proof fn deleting_the_one_miss(curve: Curve, readings: [Measurement], k: Int, to
     readings.filter(m => rules.is_within(m, curve, tolerance)),
     rules.all_but(readings, k),
   )
-
-  (before, after) = (readings[..k], readings[k + 1..])
-  filter_all(before, m => rules.is_within(m, curve, tolerance))
-  filter_all(after, m => rules.is_within(m, curve, tolerance))
-  filter_join(before + [readings[k]], after, m => rules.is_within(m, curve, tolerance))
 }
 
 proof fn finding_the_one_miss(curve: Curve, readings: [Measurement], tolerance: F64) {
